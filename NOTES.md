@@ -1,0 +1,20 @@
+# Notes
+
+## Open questions
+- May a pixel show more than the winner? I took it that it may: each magnet's color is darker where
+  the swing took longer. Nothing else is drawn, not even the magnets, since every pixel has to be the
+  result of its own swing.
+
+## What must always hold
+1. Every pixel is what I'd get by following that one swing by itself, whichever swings ran beside it.
+2. A magnet wins only when the pendulum is slow and close to it at the same moment. The first such
+   moment decides.
+3. A swing gets all the steps that I allowed, and no more.
+4. A swing that never settles has a color of its own, and no two magnets share a color.
+5. The poster opens in any viewer, with each pixel where its release point is.
+6. A run that fails doesn't spoil the poster that I already had.
+
+## Other rules
+- A swing is looked at before its first step and after each one, the last included. So a pendulum
+  that's released over a magnet has settled in 0 steps.
+- If it's close to two magnets, the nearer wins, and on a tie the one that's listed first.
