@@ -1,0 +1,46 @@
+// The toy: its magnets, its physical constants, and the ways that a swing can end.
+//
+// The bob moves in a plane above the magnets. Gravity pulls it toward (0, 0) like a spring,
+// friction slows it, and a magnet at an offset d pulls it by strength * d / (|d|^2 + height^2)^2.
+import math { tau }
+
+pub const time_step: F32 = 0.04
+pub const height_squared: F32 = 0.16
+
+// These are accelerations, already multiplied by the time step.
+pub const gravity_kick: F32 = -0.02
+pub const magnet_kick: F32 = 0.02
+
+// The bob is slow below a speed of 0.2, and close within 0.1 of a magnet.
+pub const slow_squared: F32 = 0.04
+pub const close_squared: F32 = 0.01
+
+pub const max_magnets = 8  // The palette has this many hues.
+
+pub type MagnetIndex = Int where 0 <= it < max_magnets
+pub type MagnetCount = Int where 1 <= it <= max_magnets, "has to be from 1 to 8"
+pub type Magnets = List<Point> where 1 <= it.size <= max_magnets
+pub type Friction = F32 where it >= 0.0, "can't be negative"
+
+pub data Point { x: F32, y: F32 }
+pub data Desk { magnets: Magnets, friction: Friction, max_steps: u32 }
+
+pub type Outcome = settled(magnet: MagnetIndex, steps: u32) | unsettled
+
+// The share of its speed that the bob keeps in one step. Unlike 1 - friction * time_step, it can't
+// go negative, so heavy friction never throws the bob backward.
+pub fn Desk.speed_kept(self) -> F32 { 1.0 / (1.0 + @friction * time_step) }
+
+// Spaces magnets evenly around a circle of radius 1, clockwise from the top.
+pub fn ring(count: MagnetCount) -> Magnets {
+  List.filled_by(count, index => {
+    angle = tau * F64(index) / F64(count)
+    Point { x: F32(angle.sin()), y: F32(angle.cos()) }
+  })
+}
+
+test "a ring goes clockwise from the top" {
+  magnets = ring(4)
+  expect magnets.map(magnet => magnet.x.round()) == [0.0, 1.0, 0.0, -1.0]
+  expect magnets.map(magnet => magnet.y.round()) == [1.0, 0.0, -1.0, 0.0]
+}

@@ -1,0 +1,82 @@
+const usual = Desk { magnets: desk.ring(3), friction: 0.2, max_steps: 2000 }
+
+fn at(x: F32, y: F32) -> Point { Point { x, y } }
+
+test "a bob that's released over a magnet has settled already" {
+  for index, magnet in usual.magnets { expect swing(usual, magnet) == :settled(index, 0) }
+}
+
+test "a bob that's released near a magnet falls to it" {
+  for index, magnet in usual.magnets {
+    expect swing(usual, at(magnet.x + 0.3, magnet.y)) is :settled(winner, steps)
+      and winner == index
+      and steps > 0
+  }
+}
+
+test "it takes both being slow and being close" {
+  expect Bob { x: 0.0, y: 1.09, vx: 0.19 }.resting_over(usual.magnets) == 0
+  expect Bob { x: 0.0, y: 1.11, vx: 0.19 }.resting_over(usual.magnets) is none
+  expect Bob { x: 0.0, y: 1.09, vx: 0.21 }.resting_over(usual.magnets) is none
+  expect Bob { x: 0.0, y: 1.0, vx: 0.15, vy: -0.15 }.resting_over(usual.magnets) is none
+}
+
+test "a bob that stops between two magnets never settles" {
+  toy = Desk { ..usual, magnets: [at(-1.0, 0.0), at(1.0, 0.0)] }
+  expect swing(toy, at(0.0, 2.0)) == :unsettled
+}
+
+test "the nearer of two close magnets wins, and the first on a tie" {
+  toy = Desk { ..usual, magnets: [at(-0.05, 0.0), at(0.05, 0.0)] }
+  expect swing(toy, at(0.01, 0.0)) == :settled(1, 0)
+  expect swing(toy, at(0.0, 0.0)) == :settled(0, 0)
+}
+
+test "the last step that's allowed counts, and the next doesn't" {
+  start = at(2.0, 1.5)
+  :settled(winner, steps) = swing(usual, start) else panic("it should settle")
+  expect swing(Desk { ..usual, max_steps: steps }, start) == :settled(winner, steps)
+  expect swing(Desk { ..usual, max_steps: steps - 1 }, start) == :unsettled
+}
+
+test "numbers that overflow never crown a magnet" {
+  expect swing(usual, at(each(F32.nan(), F32.infinity(), F32.max_value()), 1.0)) == :unsettled
+}
+
+// The harm in stopping early would be a winner that the bob later leaves.
+test "a bob that's left to swing on stays with its winner" (column: u8, row: u8) {
+  toy = Desk { ..usual, magnets: desk.ring(each(3, 5, 8)) }
+  start = at(F32(column) / 42.0 - 3.01, F32(row) / 42.0 - 2.97)
+  :settled(winner, steps) = swing(toy, start) else return
+  var bob = Bob { x: start.x, y: start.y }
+  for _ in 0..Int(steps) + 1500 { bob = bob.stepped(toy) }
+  expect bob.resting_over(toy.magnets) == winner
+}
+
+// The README's equation of motion, in F64 and with steps that are 200 times as short.
+fn exact_position(magnets: [Point], start: Point, seconds: F64) -> (F64, F64) {
+  var x = F64(start.x), y = F64(start.y), vx = 0.0, vy = 0.0, time = 0.0
+  while time < seconds {
+    var ax = -0.5 * x - 0.2 * vx, ay = -0.5 * y - 0.2 * vy
+    for magnet in magnets {
+      (dx, dy) = (F64(magnet.x) - x, F64(magnet.y) - y)
+      weight = 0.5 / (dx * dx + dy * dy + 0.4 * 0.4).powi(2)
+      (ax, ay) = (ax + dx * weight, ay + dy * weight)
+    }
+
+    (x, y) = (x + vx * 0.0002, y + vy * 0.0002)
+    (vx, vy, time) = (vx + ax * 0.0002, vy + ay * 0.0002, time + 0.0002)
+  }
+
+  (x, y)
+}
+
+test "the steps follow the equation of motion" {
+  start = each(at(2.0, 1.5), at(-3.0, 0.5), at(0.4, -2.5))
+  var bob = Bob { x: start.x, y: start.y }
+  for _ in 0..50 { bob = bob.stepped(usual) }
+
+  // The first step is a whole kick from rest, which puts the bob half a step ahead.
+  (x, y) = exact_position(usual.magnets, start, 50.5 * 0.04)
+  expect (F64(bob.x) - x).hypot(F64(bob.y) - y) < 0.02
+}
