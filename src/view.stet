@@ -1,0 +1,26 @@
+// Which release point each pixel stands for.
+import ./desk { Point }
+
+// At a zoom of 1, the poster's shorter side reaches this far each way from its center.
+const half_span = 3.0
+
+pub type Side = Int where 1 <= it < 1 << 31, "has to be from 1 to 2147483647"  // PNG's limit
+pub type Zoom = F64 where it > 0.0, "has to be above 0"
+
+pub data View { width: Side, height: Side, center: Point, zoom: Zoom }
+
+pub fn View.pixel_count(self) -> Int { @width * @height }
+
+// The middle of a pixel. Pixels are numbered row by row from the top left, and y grows upward.
+pub fn View.release_point(self, pixel: Int) -> Point {
+  require 0 <= pixel < @pixel_count()
+
+  // Counting in half pixels from the center keeps opposite pixels exactly opposite.
+  right = 2 * (pixel % @width) + 1 - @width
+  up = @height - 1 - 2 * (pixel / @width)
+  half_pixel = half_span / F64(min(@width, @height)) / @zoom
+  Point {
+    x: F32(F64(@center.x) + F64(right) * half_pixel),
+    y: F32(F64(@center.y) + F64(up) * half_pixel),
+  }
+}
