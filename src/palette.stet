@@ -1,0 +1,54 @@
+// The poster's colors. An ink is a position in `colors`: 0 is for a swing that never settled, and
+// each magnet then has a run of shades, from bright for a short swing to dark for a long one.
+import ./desk { Friction, MagnetIndex, Outcome }
+
+pub data Hue { name: Text, rgb: [u8; 3] }
+
+pub const unsettled_hue = Hue { name: "white", rgb: [255, 255, 255] }
+
+pub const hues: [Hue; desk.max_magnets] = [
+  Hue { name: "red", rgb: [255, 92, 70] },
+  Hue { name: "yellow", rgb: [255, 214, 92] },
+  Hue { name: "teal", rgb: [46, 208, 190] },
+  Hue { name: "blue", rgb: [88, 136, 255] },
+  Hue { name: "pink", rgb: [250, 122, 204] },
+  Hue { name: "green", rgb: [150, 222, 72] },
+  Hue { name: "purple", rgb: [166, 96, 246] },
+  Hue { name: "orange", rgb: [255, 152, 36] },
+]
+
+const shades = 31  // The most that lets an ink fit in a byte.
+
+// Long swings fade toward this, though not so far that their hue is in doubt.
+const shadow: [u8; 3] = [16, 12, 44]
+const deepest_fade_percent = 66
+
+pub const colors: List<[u8; 3]> =
+  [unsettled_hue.rgb] + hues.flat_map(hue => List.filled_by(shades, shade => faded(hue, shade)))
+
+fn faded(hue: Hue, shade: Int) -> [u8; 3] {
+  percent = deepest_fade_percent * shade / (shades - 1)
+  var rgb = hue.rgb
+  for i in 0..3 {
+    rgb[i] = u8((Int(rgb[i]) * (100 - percent) + Int(shadow[i]) * percent) / 100)
+  }
+
+  rgb
+}
+
+pub fn ink(outcome: Outcome, friction: Friction) -> u8 {
+  // The winner, or that there was none, can be read back from the ink.
+  claim winner_of(result) == if outcome is :settled(magnet, _) { some(magnet) } else { none }
+
+  :settled(magnet, steps) = outcome else return 0
+
+  // A swing's energy decays by a factor of e in 1 / friction seconds, so this measure suits any
+  // friction. It mustn't be scaled by the poster's other swings, or a pixel would depend on them.
+  decays = F32(steps) * desk.time_step * friction
+  shade = (decays * decays * 0.75).to_int_clamped(0, shades - 1)
+  u8(1 + magnet * shades + shade)
+}
+
+pub fn winner_of(an_ink: u8) -> MagnetIndex? {
+  if an_ink == 0 { none } else { MagnetIndex.of((Int(an_ink) - 1) / shades) }
+}

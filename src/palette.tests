@@ -1,0 +1,24 @@
+test "no two inks have the same color" {
+  expect colors.size == 249
+  expect Set.of(colors).size == colors.size
+}
+
+test "a swing that never settled is white" {
+  expect colors[ink(:unsettled, 0.2)] == [255, 255, 255]
+}
+
+test "the shortest swing has its magnet's own color" {
+  for magnet, hue in hues { expect colors[ink(:settled(magnet, 0), 0.2)] == hue.rgb }
+}
+
+fn brightness(magnet: MagnetIndex, steps: u32, friction: Friction) -> Int {
+  colors[ink(:settled(magnet, steps), friction)].sum(channel => Int(channel))
+}
+
+test "a longer swing is never brighter" (magnet: MagnetIndex, a: u16, b: u16) {
+  expect brightness(magnet, max(a, b), 0.2) <= brightness(magnet, min(a, b), 0.2)
+}
+
+test "the longest swing is dark, but not black" {
+  for magnet in 0..hues.size { expect 150 < brightness(magnet, u32.max_value(), 0.2) < 260 }
+}
