@@ -1,4 +1,5 @@
 // Readers for the tests, written from the formats' standards. They share nothing with the writers.
+import crc
 
 // RFC 1951, section 3.2.5
 const length_bases = [
@@ -55,4 +56,38 @@ pub fn inflate(stream: [u8]) -> List<u8> {
   checksum = stream[2 + reader.at.ceil_div(8)..]
   expect checksum == u32(high % 65_521 * 65_536 + low % 65_521).be_bytes()
   out
+}
+
+pub data Picture { width: Int, height: Int, pixels: List<[u8; 3]> }
+
+// Reads a PNG that has a palette and no filters.
+pub fn read_png(file: [u8]) -> Picture {
+  expect file[..8] == [137, 80, 78, 71, 13, 10, 26, 10]
+  var kinds = List<Text>(), contents = Map<Text, List<u8>>(), at = 8
+  while at < file.size {
+    end = at + 8 + Int(file.load_be32(at))
+    expect file.load_be32(end) == crc.crc32(0, file[at + 4..end])
+    kind = file[at + 4..at + 8].utf8_lossy()
+    contents.get_or_insert(kind, []).extend(file[at + 8..end])
+    kinds.push(kind)
+    at = end + 4
+  }
+
+  kinds.dedup()
+  expect kinds == ["IHDR", "PLTE", "IDAT", "IEND"]
+  [header, palette, stream, _] = contents.values() else panic("there are four kinds")
+  expect header[8..] == [8, 3, 0, 0, 0]
+  (width, height) = (Int(header.load_be32(0)), Int(header.load_be32(4)))
+  rows = inflate(stream)
+  expect rows.size == (width + 1) * height
+  var pixels = List<[u8; 3]>()
+  for row in rows.chunks(width + 1) {
+    expect row[0] == 0
+    for index in row[1..] {
+      color = palette[3 * Int(index)..]
+      pixels.push([color[0], color[1], color[2]])
+    }
+  }
+
+  Picture { width, height, pixels }
 }

@@ -1,10 +1,10 @@
 // Which release point each pixel stands for.
 import ./desk { Point }
+import ./png { Side }
 
 // At a zoom of 1, the poster's shorter side reaches this far each way from its center.
 const half_span = 3.0
 
-pub type Side = Int where 1 <= it < 1 << 31, "has to be from 1 to 2147483647"  // PNG's limit
 pub type Zoom = F64 where it > 0.0, "has to be above 0"
 
 pub data View { width: Side, height: Side, center: Point, zoom: Zoom }
