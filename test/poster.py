@@ -1,0 +1,47 @@
+#!/usr/bin/env python3
+# Runs the built program, $PROGRAM, and reads its posters with Python's zlib.
+import os
+import struct
+import subprocess
+import zlib
+
+WHITE = (255, 255, 255)
+
+
+def run(*arguments, **variables):
+    command = [os.environ["PROGRAM"], *arguments]
+    return subprocess.run(command, env=os.environ | variables, capture_output=True, check=True).stdout
+
+
+def read_png(file):
+    """Returns the picture's rows, as lists of (red, green, blue)."""
+    assert file[:8] == b"\x89PNG\r\n\x1a\n"
+    chunks, at = {}, 8
+    while at < len(file):
+        end = at + 8 + int.from_bytes(file[at : at + 4], "big")
+        assert zlib.crc32(file[at + 4 : end]) == int.from_bytes(file[end : end + 4], "big")
+        chunks.setdefault(file[at + 4 : at + 8], bytearray()).extend(file[at + 8 : end])
+        at = end + 4
+    assert list(chunks) == [b"IHDR", b"PLTE", b"IDAT", b"IEND"]
+    width, height, *mode = struct.unpack(">II5B", chunks[b"IHDR"])
+    assert mode == [8, 3, 0, 0, 0]
+    palette = list(struct.iter_unpack("3B", chunks[b"PLTE"]))
+    data = zlib.decompress(chunks[b"IDAT"])
+    assert len(data) == (width + 1) * height and not any(data[:: width + 1])
+    return [[palette[i] for i in data[at + 1 : at + 1 + width]] for at in range(0, len(data), width + 1)]
+
+
+def test_the_usual_poster():
+    run("poster.png")
+    with open("poster.png", "rb") as saved:
+        file = saved.read()
+    assert run("-") == file
+    rows = read_png(file)
+    assert (len(rows[0]), len(rows)) == (512, 512)
+
+    # Red, yellow and teal go clockwise from the top, and nearly every swing settles.
+    assert [rows[170][256], rows[298][329], rows[298][182]] == [(255, 92, 70), (255, 214, 92), (46, 208, 190)]
+    assert sum(row.count(WHITE) for row in rows) < 100
+
+
+test_the_usual_poster()
