@@ -1,5 +1,6 @@
 // Turns a desk and a view of it into a PNG, and a legend of who won.
 import ./desk { Desk }
+import ./lanes
 import ./palette
 import ./plain
 import ./png
@@ -8,7 +9,8 @@ import ./view { View }
 // This many pixels are worked out and then written, so memory doesn't grow with the poster.
 const usual_batch_size = 1 << 19
 
-pub data Poster { toy: Desk, view: View }
+pub type Method = side_by_side | one_at_a_time
+pub data Poster { toy: Desk, view: View, method: Method }
 
 // How many pixels each magnet won.
 pub data Tally { won: [Int; desk.max_magnets] = [0; desk.max_magnets], unsettled: Int = 0 }
@@ -36,7 +38,12 @@ pub fn Poster.draw<E>(self, write: fn([u8]) fails E, batch_size: Size = usual_ba
 // Fills `inks` with the pixels from `first` on.
 fn Poster.paint(self, first: Int, edit inks: [u8]) {
   starts = List.filled_by(inks.size, i => @view.release_point(first + i))
-  for i, outcome in plain.swing_all(@toy, starts) { inks[i] = palette.ink(outcome, @toy.friction) }
+  outcomes = match @method {
+    :side_by_side => lanes.swing_all(@toy, starts)
+    :one_at_a_time => plain.swing_all(@toy, starts)
+  }
+
+  for i, outcome in outcomes { inks[i] = palette.ink(outcome, @toy.friction) }
 }
 
 fn Tally.count(edit self, inks: [u8]) {

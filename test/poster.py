@@ -44,4 +44,14 @@ def test_the_usual_poster():
     assert sum(row.count(WHITE) for row in rows) < 100
 
 
+def test_real_vector_instructions_match_the_plain_version():
+    for options in [
+        "--magnets 3",
+        "--magnets 5 --friction 0.05 --width 301 --height 199",
+        "--magnets 8 --steps 333 --width 127 --height 255",
+    ]:
+        assert run("-", *options.split()) == run("-", "--plain", *options.split()), options
+
+
 test_the_usual_poster()
+test_real_vector_instructions_match_the_plain_version()

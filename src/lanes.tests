@@ -1,0 +1,68 @@
+import random
+
+const usual = Desk { magnets: desk.ring(3), friction: 0.2, max_steps: 2000 }
+
+fn scattered(edit rng: random.Rng, count: Size, reach: F64) -> List<Point> {
+  var points = List<Point>()
+  for _ in 0..count {
+    points.push(Point {
+      x: F32((2.0 * rng.float() - 1.0) * reach),
+      y: F32((2.0 * rng.float() - 1.0) * reach),
+    })
+  }
+
+  points
+}
+
+fn expect_plain_outcomes(toy: Desk, starts: [Point]) {
+  expect swing_all(toy, starts) == plain.swing_all(toy, starts)
+}
+
+test "any number of swings, over any magnets, end as they do alone" (
+  seed: u32,
+  count: u8,
+  magnets: desk.MagnetCount,
+) {
+  var rng = random.new(seed)
+  toy = Desk {
+    magnets: scattered(edit rng, magnets, 1.5),
+    friction: F32(rng.float()),
+    max_steps: u32(rng.below(600)),
+  }
+
+  expect_plain_outcomes(toy, scattered(edit rng, count % 100, 3.0))
+}
+
+test "with little friction, where the last bit picks the winner, they still match" {
+  var rng = random.new(1)
+  toy = Desk { magnets: desk.ring(each(3, 4, 5)), friction: 0.05, max_steps: 2000 }
+  expect_plain_outcomes(toy, scattered(edit rng, 70, 3.0))
+}
+
+test "a swing's neighbors and its lane make no difference" {
+  start = Point { x: 2.0, y: 1.5 }
+  neighbor = each(
+    usual.magnets[1],           // frozen from the start
+    Point { x: 0.0, y: -1e6 },  // moving long after it
+    Point { x: F32.nan(), y: F32.infinity() },
+  )
+
+  toy = Desk { ..usual, max_steps: 900 }
+  var starts = List.filled(lane_count + 3, neighbor)
+  lane = each(0, 15, 16, lane_count - 1, lane_count + 2)
+  starts[lane] = start
+  alone = plain.swing(toy, start)
+  expect alone is :settled(_, _) and swing_all(toy, starts)[lane] == alone
+}
+
+test "every step limit cuts off the same swings" {
+  starts = List.filled_by(8, i => Point { x: 0.09 + 0.002 * F32(i), y: 1.0 + 0.01 * F32(i) })
+  for max_steps in 0..200 {
+    expect_plain_outcomes(Desk { ..usual, max_steps: u32(max_steps) }, starts)
+  }
+}
+
+test "a tie goes to the first magnet" {
+  toy = Desk { ..usual, magnets: [Point { x: -0.05, y: 0.0 }, Point { x: 0.05, y: 0.0 }] }
+  expect swing_all(toy, [Point { x: 0.0, y: 0.0 }]) == [:settled(0, 0)]
+}
