@@ -1,10 +1,14 @@
 // Follows many swings side by side, one in each SIMD lane. Each lane does plain.stet's arithmetic
 // in plain.stet's order, so make any change to it there first.
+import masks
 import ./desk { Desk, MagnetIndex, Outcome, Point }
 import ./plain
 
 // A step is one long chain of operations, so this is several vectors, whose chains can overlap.
 const lane_count = 32
+
+// Frozen lanes get new swings after this many steps. Anything from 8 to 32 is about as fast.
+const burst_steps = 16
 
 type Lane = Int where 0 <= it < lane_count
 
@@ -19,15 +23,30 @@ type Lanes {
 pub fn swing_all(toy: Desk, starts: [Point]) -> List<Outcome> {
   tested claim same as plain.swing_all
 
-  var outcomes = List<Outcome>()
-  for group in starts.chunks(lane_count) {
-    var lanes = Lanes {}  // A lane with no swing has no steps left, so it stays frozen.
-    for lane, start in group { lanes.release(lane, start, toy) }
-    lanes.advance(toy)
-    for lane in 0..group.size { outcomes.push(lanes.outcome(lane, toy)) }
-  }
+  var outcomes = List.filled(starts.size, Outcome.unsettled)
+  var lanes = Lanes {}  // With no steps left, a lane that never gets a swing stays frozen.
+  var swing_in: [Size?; lane_count] = [none; lane_count], released: Size = 0, finished: Size = 0
+  var frozen = u32.max_value()
+  loop {
+    // Each frozen lane hands in its result, and takes the next swing if there is one.
+    while frozen != 0 {
+      lane = frozen.trailing_zeros()
+      frozen &= frozen - 1
+      if swing_in[lane].take() is some(swing) {
+        outcomes[swing] = lanes.outcome(lane, toy)
+        finished += 1
+      }
 
-  outcomes
+      if released < starts.size {
+        lanes.release(lane, starts[released], toy)
+        swing_in[lane] = released
+        released += 1
+      }
+    }
+
+    if finished == starts.size { return outcomes }
+    frozen = lanes.advance(toy)
+  }
 }
 
 fn Lanes.release(edit self, lane: Lane, start: Point, toy: Desk) {
@@ -35,12 +54,14 @@ fn Lanes.release(edit self, lane: Lane, start: Point, toy: Desk) {
   @steps_left[lane] = toy.max_steps
 }
 
-// Steps all the lanes until each is frozen, which it is once it has settled or has no steps left.
-// A frozen lane doesn't change, so the same test freezes it again at each later step.
-simd fn Lanes.advance(edit self, toy: Desk) {
+// Takes a burst of steps, and returns a bit for each lane that was frozen in the last of them. A
+// lane is frozen once it has settled or has no steps left. It then doesn't change, so the same test
+// freezes it again at each later step.
+simd fn Lanes.advance(edit self, toy: Desk) -> u32 {
   speed_kept = toy.speed_kept()
   var x = @x, y = @y, vx = @vx, vy = @vy, steps_left = @steps_left
-  loop {
+  var moved = [u32(0); lane_count]
+  for _ in 0..burst_steps {
     var pull_x = [F32(0); lane_count], pull_y = [F32(0); lane_count]
     var nearest = [desk.close_squared; lane_count]
     for magnet in toy.magnets {
@@ -56,7 +77,6 @@ simd fn Lanes.advance(edit self, toy: Desk) {
       }
     }
 
-    var any_moved: u32 = 0
     for k in 0..lane_count {
       is_slow = vx[k].mul_add(vx[k], vy[k] * vy[k]) < desk.slow_squared
       is_frozen = (is_slow & (nearest[k] < desk.close_squared)) | (steps_left[k] == 0)
@@ -66,15 +86,13 @@ simd fn Lanes.advance(edit self, toy: Desk) {
       vy[k] = if is_frozen { vy[k] } else { next_vy }
       x[k] = if is_frozen { x[k] } else { next_vx.mul_add(desk.time_step, x[k]) }
       y[k] = if is_frozen { y[k] } else { next_vy.mul_add(desk.time_step, y[k]) }
-      moved: u32 = if is_frozen { 0 } else { 1 }
-      steps_left[k] -= moved
-      any_moved |= moved
+      moved[k] = if is_frozen { 0 } else { 1 }
+      steps_left[k] -= moved[k]
     }
-
-    if any_moved == 0 { break }
   }
 
   self = Lanes { x, y, vx, vy, steps_left }
+  masks.bitmask_x32(k => moved[k] == 0)
 }
 
 // How a frozen lane's swing ended. The winner is found here, once, to keep it out of the hot loop.

@@ -66,3 +66,12 @@ test "a tie goes to the first magnet" {
   toy = Desk { ..usual, magnets: [Point { x: -0.05, y: 0.0 }, Point { x: 0.05, y: 0.0 }] }
   expect swing_all(toy, [Point { x: 0.0, y: 0.0 }]) == [:settled(0, 0)]
 }
+
+test "a lane that's used again keeps nothing from its last swing" {
+  // Swings that are cut off at speed alternate with those that settle at once, or soon.
+  var rng = random.new(2)
+  far = scattered(edit rng, 3 * lane_count, 3.0)
+  starts = far.flat_map(start => [start, usual.magnets[0], Point { x: 0.02, y: 1.11 }])
+  max_steps = each(0, burst_steps - 1, burst_steps, burst_steps + 1, 100)
+  expect_plain_outcomes(Desk { ..usual, max_steps: u32(max_steps) }, starts)
+}
