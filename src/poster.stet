@@ -9,6 +9,10 @@ import ./view { View }
 // This many pixels are worked out and then written, so memory doesn't grow with the poster.
 const usual_batch_size = 1 << 19
 
+// A core takes this many pixels at a time. Lanes go idle at the end of a job, so it's many times
+// their number.
+const job_size = 2048
+
 pub type Method = side_by_side | one_at_a_time
 pub data Poster { toy: Desk, view: View, method: Method }
 
@@ -23,7 +27,7 @@ pub fn Poster.draw<E>(self, write: fn([u8]) fails E, batch_size: Size = usual_ba
   var writer = png.start(@view.width, @view.height, palette.colors, edit bytes)
   for first in 0..@view.pixel_count() by batch_size {
     var inks = List.filled(min(batch_size, @view.pixel_count() - first), u8(0))
-    @paint(first, edit inks)
+    inks.parallel_chunks(job_size, (offset, edit job) => @paint(first + offset, edit job))
     tally.count(inks)
     writer.add(inks, edit bytes)
     write(bytes)

@@ -53,5 +53,19 @@ def test_real_vector_instructions_match_the_plain_version():
         assert run("-", *options.split()) == run("-", "--plain", *options.split()), options
 
 
+def test_cores_make_no_difference():
+    assert run("-", STET_CORES="1") == run("-", STET_CORES="3") == run("-")
+
+
+def test_a_large_poster_holds_a_small_one():
+    # The middle of each 3 by 3 block is released from the same point as a pixel of the small poster,
+    # but in another batch, job and lane.
+    small = read_png(run("-", "--width", "384", "--height", "256"))
+    large = read_png(run("-", "--width", "1152", "--height", "768"))
+    assert [row[1::3] for row in large[1::3]] == small
+
+
 test_the_usual_poster()
 test_real_vector_instructions_match_the_plain_version()
+test_cores_make_no_difference()
+test_a_large_poster_holds_a_small_one()
