@@ -27,6 +27,19 @@ pub data Desk { magnets: Magnets, friction: Friction, max_steps: u32 }
 
 pub type Outcome = settled(magnet: MagnetIndex, steps: u32) | unsettled
 
+pub Point is Shown {
+  fn text(self) -> Text { "{@x},{@y}" }
+}
+
+pub Point is FromText {
+  misfit = "has to be two numbers, such as 0.5,-1"
+
+  fn read(text: Str) -> Point? {
+    (x, y) = text.cut(',')
+    Point { x: try x.trim().to_f32(), y: try (try y).trim().to_f32() }
+  }
+}
+
 // The share of its speed that the bob keeps in one step. Unlike 1 - friction * time_step, it can't
 // go negative, so heavy friction never throws the bob backward.
 pub fn Desk.speed_kept(self) -> F32 { 1.0 / (1.0 + @friction * time_step) }

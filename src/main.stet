@@ -12,18 +12,26 @@ data Options {
   out: cli.FileOrDash,  // where to save the poster, or - for standard output
   width: png.Side = 512,  // in pixels
   height: png.Side = 512,  // in pixels
-  magnets: desk.MagnetCount = 3,  // how many magnets to put in a ring of radius 1
+  magnets: desk.MagnetCount?,  // how many magnets to put in a ring of radius 1 (3 by default)
+  placed: List<Point>,  // put a magnet here, in place of the ring; give it once for each
   friction: desk.Friction = 0.2,  // less of it makes a wilder poster, and needs more steps
   steps: u32 = 2000,  // how many steps a swing may take to settle
+  center: Point = Point { x: 0.0, y: 0.0 },  // the point in the middle of the poster
+  zoom: view.Zoom = 1.0,  // at 1, the poster's shorter side is 6 long
   plain: Bool,  // follow one swing at a time, which is slow and makes the same poster
 }
+  where placed.size <= desk.max_magnets, "there are colors for only 8 magnets",
+    placed.is_empty() or magnets is none, "give --magnets or --magnet, but not both"
 
-Options is cli.Cli { out as "OUT" }
+Options is cli.Cli {
+  out as "OUT", placed as "--magnet X,Y", center as "--center X,Y"
+}
 
 fn Options.poster(self) -> Poster {
+  magnets: desk.Magnets = if @placed.is_empty() { desk.ring(@magnets else 3) } else { @placed }
   Poster {
-    toy: Desk { magnets: desk.ring(@magnets), friction: @friction, max_steps: @steps },
-    view: View { width: @width, height: @height, center: Point { x: 0.0, y: 0.0 }, zoom: 1.0 },
+    toy: Desk { magnets, friction: @friction, max_steps: @steps },
+    view: View { width: @width, height: @height, center: @center, zoom: @zoom },
     method: if @plain { :one_at_a_time } else { :side_by_side },
   }
 }

@@ -39,6 +39,24 @@ test "without friction, a bob that starts far away never settles" with scenarios
   })
 }
 
+test "magnets go where they're put, and the view where it's aimed" with scenarios {
+  with_tool(() => {
+    // The pixels are at x = -2.5, -1.5 and -0.5, with y = 0.25.
+    magnets = "--magnet -0.5,0.25 --magnet=-2.5,0.25"
+    outcome =
+      run_command("out.png {magnets} --center -1.5,0.25 --zoom 6 --width 3 --height 1 --steps 0")
+    expect outcome.stderr.lines()[1] == "yellow  33.33%  magnet at -2.50, 0.25"
+    expect saved_poster().pixels == [[255, 214, 92], white, red]
+  })
+}
+
+test "a view that's too wide for the arithmetic has no winners" with scenarios {
+  with_tool(() => {
+    expect run_command("out.png --zoom 1e-300 --width 2 --height 1").exit_code == 0
+    expect saved_poster().pixels == [white, white]
+  })
+}
+
 fn expect_refused(options: Str, message: Str) {
   outcome = run_command("old.png {options}")
   expect outcome.exit_code == 2
@@ -56,6 +74,18 @@ test "a number that's out of range is refused" with scenarios {
     expect_refused("--friction nan", "--friction has to be a number")
     expect_refused("--friction 1e39", "--friction")
     expect_refused("--steps -1", "--steps")
+    expect_refused("--zoom 0", "--zoom: has to be above 0")
+  })
+}
+
+test "magnets that make no sense are refused" with scenarios {
+  with_tool(() => {
+    for point in ["1", "1,", "1,2,3", "a,b", "nan,0", "0,1e39"] {
+      expect_refused("--magnet {point}", "has to be two numbers, such as 0.5,-1")
+    }
+
+    expect_refused("--magnet 1,1 ".repeat(9), "there are colors for only 8 magnets")
+    expect_refused("--magnet 1,1 --magnets 3", "give --magnets or --magnet, but not both")
   })
 }
 

@@ -49,6 +49,7 @@ def test_real_vector_instructions_match_the_plain_version():
         "--magnets 3",
         "--magnets 5 --friction 0.05 --width 301 --height 199",
         "--magnets 8 --steps 333 --width 127 --height 255",
+        "--magnet 1,0 --magnet -0.7,0.9 --magnet 0,-1.2 --center 2,1 --zoom 40 --width 200",
     ]:
         assert run("-", *options.split()) == run("-", "--plain", *options.split()), options
 
