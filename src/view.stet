@@ -18,9 +18,9 @@ pub fn View.release_point(self, pixel: Int) -> Point {
   // Counting in half pixels from the center keeps opposite pixels exactly opposite.
   right = 2 * (pixel % @width) + 1 - @width
   up = @height - 1 - 2 * (pixel / @width)
-  half_pixel = half_span / F64(min(@width, @height)) / @zoom
+  half_pixel = half_span / F64(min(@width, @height))
   Point {
-    x: F32(F64(@center.x) + F64(right) * half_pixel),
-    y: F32(F64(@center.y) + F64(up) * half_pixel),
+    x: F32(F64(@center.x) + F64(right) * half_pixel / @zoom),
+    y: F32(F64(@center.y) + F64(up) * half_pixel / @zoom),
   }
 }

@@ -21,3 +21,8 @@ test "the first and last pixels are opposite, at any size" (width: Side, height:
   (first, last) = (view.release_point(0), view.release_point(view.pixel_count() - 1))
   expect first.x == -last.x and first.y == -last.y
 }
+
+test "the middle pixel is the center, however far out the view is" {
+  view = View { width: 3, height: 3, center: Point { x: 1.0, y: -2.0 }, zoom: 1e-320 }
+  expect view.release_point(4) == view.center
+}
