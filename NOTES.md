@@ -4,6 +4,8 @@
 - May a pixel show more than the winner? I took it that it may: each magnet's color is darker where
   the swing took longer. Nothing else is drawn, not even the magnets, since every pixel has to be the
   result of its own swing.
+- Are 8 magnets enough? The spec speaks of three to five. The palette has 8 hues, and a ninth magnet
+  is refused, so that it doesn't have to share one.
 
 ## What must always hold
 1. Every pixel is what I'd get by following that one swing by itself, whichever swings ran beside it.
@@ -18,3 +20,7 @@
 - A swing is looked at before its first step and after each one, the last included. So a pendulum
   that's released over a magnet has settled in 0 steps.
 - If it's close to two magnets, the nearer wins, and on a tie the one that's listed first.
+- Magnets may be put anywhere. If two are very near each other, or one is far from the middle, the bob
+  can come to rest more than 0.1 from any. That swing is white, unless it was slow and close on the way.
+- A swing whose numbers overflow is unsettled, and isn't an error.
+- Release points are 32-bit floats, so past a zoom of about 50,000 neighboring pixels can share one.
