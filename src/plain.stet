@@ -63,6 +63,8 @@ pub fn swing(toy: Desk, start: Point) -> Outcome {
   var bob = Bob { x: start.x, y: start.y }, steps: u32 = 0
   loop {
     invariant steps <= toy.max_steps and identical(bob, bob_after(toy, start, steps))
+
+    // No earlier moment was passed over, which is why the one that's found is the first.
     invariant every n in 0..Int(steps) { not is_settled(bob_after(toy, start, n), toy.magnets) }
 
     if bob.resting_over(toy.magnets) is some(winner) { return :settled(winner, steps) }
