@@ -1,8 +1,7 @@
-// Follows many swings side by side, one in each SIMD lane. Each lane does plain.stet's arithmetic
-// in plain.stet's order, so make any change to it there first.
+// Finishes the swings that pipeline.stet leaves over, side by side, one in each SIMD lane. Each
+// lane does plain.stet's arithmetic in plain.stet's order, so make any change to it there first.
 import masks
-import ./desk { Desk, MagnetIndex, Outcome, Point }
-import ./plain
+import ./desk { Desk, MagnetIndex, Magnets, Outcome, Point }
 
 // A step is one long chain of operations, so this is several vectors, whose chains can overlap.
 const lane_count = 32
@@ -20,38 +19,43 @@ type Lanes {
   steps_left: [u32; lane_count] = [0; lane_count],
 }
 
-pub fn swing_all(toy: Desk, starts: [Point]) -> List<Outcome> {
-  tested claim same as plain.swing_all
+// A swing that's under way. Its outcome is reported under its `index`.
+pub data Swing { index: Size, x: F32, y: F32, vx: F32, vy: F32, steps_left: u32 }
 
-  var outcomes = List.filled(starts.size, Outcome.unsettled)
+pub fn Swing.released(index: Size, start: Point, max_steps: u32) -> Swing {
+  Swing { index, x: start.x, y: start.y, vx: 0.0, vy: 0.0, steps_left: max_steps }
+}
+
+// Follows each swing to its end, and reports them in any order.
+pub fn finish_all(toy: Desk, swings: [Swing], report: fn(Size, Outcome)) {
   var lanes = Lanes {}  // With no steps left, a lane that never gets a swing stays frozen.
-  var swing_in: [Size?; lane_count] = [none; lane_count], released: Size = 0, finished: Size = 0
+  var swing_in: [Size?; lane_count] = [none; lane_count], loaded: Size = 0, finished: Size = 0
   var frozen = u32.max_value()
   loop {
     // Each frozen lane hands in its result, and takes the next swing if there is one.
     while frozen != 0 {
       lane = frozen.trailing_zeros()
       frozen &= frozen - 1
-      if swing_in[lane].take() is some(swing) {
-        outcomes[swing] = lanes.outcome(lane, toy)
+      if swing_in[lane].take() is some(index) {
+        report(index, lanes.outcome(lane, toy))
         finished += 1
       }
 
-      if released < starts.size {
-        lanes.release(lane, starts[released], toy)
-        swing_in[lane] = released
-        released += 1
+      if loaded < swings.size {
+        lanes.load(lane, swings[loaded])
+        swing_in[lane] = swings[loaded].index
+        loaded += 1
       }
     }
 
-    if finished == starts.size { return outcomes }
+    if finished == swings.size { return }
     frozen = lanes.advance(toy)
   }
 }
 
-fn Lanes.release(edit self, lane: Lane, start: Point, toy: Desk) {
-  (@x[lane], @y[lane], @vx[lane], @vy[lane]) = (start.x, start.y, 0.0, 0.0)
-  @steps_left[lane] = toy.max_steps
+fn Lanes.load(edit self, lane: Lane, swing: Swing) {
+  (@x[lane], @y[lane], @vx[lane], @vy[lane]) = (swing.x, swing.y, swing.vx, swing.vy)
+  @steps_left[lane] = swing.steps_left
 }
 
 // Takes a burst of steps, and returns a bit for each lane that was frozen in the last of them. A
@@ -97,18 +101,23 @@ simd fn Lanes.advance(edit self, toy: Desk) -> u32 {
 
 // How a frozen lane's swing ended. The winner is found here, once, to keep it out of the hot loop.
 fn Lanes.outcome(self, lane: Lane, toy: Desk) -> Outcome {
-  var winner: MagnetIndex? = none, nearest = desk.close_squared
-  for index, magnet in toy.magnets {
-    dx = magnet.x - @x[lane]
-    dy = magnet.y - @y[lane]
-    distance = dx.mul_add(dx, dy * dy)
-    if distance < nearest { (winner, nearest) = (index, distance) }
-  }
-
   is_slow = @vx[lane].mul_add(@vx[lane], @vy[lane] * @vy[lane]) < desk.slow_squared
-  if is_slow and winner is some(magnet) {
+  if is_slow and close_magnet(toy.magnets, @x[lane], @y[lane]) is some(magnet) {
     :settled(magnet, toy.max_steps - @steps_left[lane])
   } else {
     :unsettled
   }
+}
+
+// The nearest magnet, if it's close.
+pub inline fn close_magnet(magnets: Magnets, x: F32, y: F32) -> MagnetIndex? {
+  var winner: MagnetIndex? = none, nearest = desk.close_squared
+  for index, magnet in magnets {
+    dx = magnet.x - x
+    dy = magnet.y - y
+    distance = dx.mul_add(dx, dy * dy)
+    if distance < nearest { (winner, nearest) = (index, distance) }
+  }
+
+  winner
 }

@@ -1,17 +1,12 @@
 import random
+import ./plain
+import ./samples { scattered, usual }
 
-const usual = Desk { magnets: desk.ring(3), friction: 0.2, max_steps: 2000 }
-
-fn scattered(edit rng: random.Rng, count: Size, reach: F64) -> List<Point> {
-  var points = List<Point>()
-  for _ in 0..count {
-    points.push(Point {
-      x: F32((2.0 * rng.float() - 1.0) * reach),
-      y: F32((2.0 * rng.float() - 1.0) * reach),
-    })
-  }
-
-  points
+fn swing_all(toy: Desk, starts: [Point]) -> List<Outcome> {
+  swings = List.filled_by(starts.size, i => Swing.released(i, starts[i], toy.max_steps))
+  var outcomes = List<Outcome?>.filled(starts.size, none)
+  finish_all(toy, swings, (index, outcome) => { outcomes[index] = outcome })
+  outcomes.map(outcome => outcome else panic("every swing is reported"))
 }
 
 fn expect_plain_outcomes(toy: Desk, starts: [Point]) {

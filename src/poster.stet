@@ -1,7 +1,7 @@
 // Turns a desk and a view of it into a PNG, and a legend of who won.
 import ./desk { Desk }
-import ./lanes
 import ./palette
+import ./pipeline
 import ./plain
 import ./png
 import ./view { View }
@@ -43,7 +43,7 @@ pub fn Poster.draw<E>(self, write: fn([u8]) fails E, batch_size: Size = usual_ba
 fn Poster.paint(self, first: Int, edit inks: [u8]) {
   starts = List.filled_by(inks.size, i => @view.release_point(first + i))
   outcomes = match @method {
-    :side_by_side => lanes.swing_all(@toy, starts)
+    :side_by_side => pipeline.swing_all(@toy, starts)
     :one_at_a_time => plain.swing_all(@toy, starts)
   }
 

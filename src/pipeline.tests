@@ -1,0 +1,100 @@
+import random
+import ./samples { scattered, usual }
+
+const lane_count = row_count * row_size
+
+// The ring hands its swings to lanes.stet when it has none left to release. This adds enough that
+// settle at once for it to finish all of `starts` itself, if they fit in its lanes.
+fn padded(toy: Desk, starts: [Point]) -> List<Point> {
+  bursts = Int(toy.max_steps) / burst_steps + 2
+  copy starts + List.filled(bursts * lane_count, toy.magnets[0])
+}
+
+fn expect_plain_outcomes(toy: Desk, starts: [Point]) {
+  expect swing_all(toy, starts) == plain.swing_all(toy, starts)
+}
+
+test "any number of swings, over any magnets, end as they do alone" (
+  seed: u32,
+  magnets: desk.MagnetCount,
+) {
+  var rng = random.new(seed)
+  toy = Desk {
+    magnets: scattered(edit rng, magnets, 1.5),
+    friction: F32(2.0 * rng.float()),
+    max_steps: u32(rng.below(200)),
+  }
+
+  count = rng.below(3 * lane_count)
+  expect_plain_outcomes(toy, scattered(edit rng, count, 2.0))
+}
+
+test "with little friction, where the last bit picks the winner, they still match" {
+  var rng = random.new(1)
+  toy = Desk { magnets: desk.ring(each(3, 4, 5)), friction: 0.05, max_steps: 2000 }
+  expect_plain_outcomes(toy, padded(toy, scattered(edit rng, 70, 3.0)))
+}
+
+test "a swing's neighbors and its lane make no difference" {
+  start = Point { x: 2.0, y: 1.5 }
+  neighbor = each(
+    usual.magnets[1],           // frozen from the start
+    Point { x: 0.0, y: -1e5 },  // moving long after it
+    Point { x: F32.nan(), y: F32.infinity() },
+  )
+
+  toy = Desk { ..usual, max_steps: 900 }
+  var starts = List.filled(2 * lane_count + 3, neighbor)
+  places = [0, row_size - 1, row_size, lane_count - 1, lane_count + 2, starts.size - 1]
+  for place in places { starts[place] = start }
+  alone = plain.swing(toy, start)
+  outcomes = swing_all(toy, starts)
+  expect alone is :settled(_, _) and places.all(place => outcomes[place] == alone)
+}
+
+test "every step limit cuts off the same swings, in the ring or after it" {
+  starts = List.filled_by(24, i => Point { x: 0.09 + 0.002 * F32(i), y: 1.0 + 0.005 * F32(i) })
+  for max_steps in 0..4 * burst_steps {
+    toy = Desk { ..usual, max_steps: u32(max_steps) }
+    expect_plain_outcomes(toy, starts)
+    expect_plain_outcomes(toy, padded(toy, starts))
+  }
+}
+
+test "the largest step limit doesn't overflow" {
+  starts = List.filled_by(2 * lane_count, i => Point { x: 0.001 * F32(i), y: 1.0 })
+  expect_plain_outcomes(Desk { ..usual, friction: 1.0, max_steps: u32.max_value() }, starts)
+}
+
+test "a tie goes to the first magnet" {
+  toy = Desk { ..usual, magnets: [Point { x: -0.05, y: 0.0 }, Point { x: 0.05, y: 0.0 }] }
+  expect swing_all(toy, [Point { x: 0.0, y: 0.0 }]) == [:settled(0, 0)]
+}
+
+test "a frozen bob doesn't drift to another magnet" {
+  // It's released nearer to the first, and the other two pull it away.
+  magnets = [0.0, 0.15, 0.2].map(x => Point { x: F32(x), y: 0.0 })
+  expect swing_all(Desk { ..usual, magnets }, [Point { x: 0.07, y: 0.0 }]) == [:settled(0, 0)]
+}
+
+test "a bob settles over one magnet though its distance to another overflows" {
+  magnets: desk.Magnets = [Point { x: 3e38, y: 0.0 }, Point { x: -3e38, y: 0.0 }]
+  expect swing_all(Desk { ..usual, magnets }, magnets) == [:settled(0, 0), :settled(1, 0)]
+}
+
+test "a lane that's used again keeps nothing from its last swing" {
+  // Swings that are cut off at speed alternate with those that settle at once, or soon.
+  var rng = random.new(2)
+  far = scattered(edit rng, 2 * lane_count, 3.0)
+  starts = far.flat_map(start => [start, usual.magnets[0], Point { x: 0.02, y: 1.11 }])
+  max_steps = each(0, burst_steps - 1, burst_steps, burst_steps + 1, 100)
+  expect_plain_outcomes(Desk { ..usual, max_steps: u32(max_steps) }, starts)
+}
+
+test "a clock that has been added up gives the number of steps" {
+  var clock = F32(0)
+  for steps in 0..=burst_steps {
+    expect steps_in(clock) == steps
+    clock += desk.time_step
+  }
+}

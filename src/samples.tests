@@ -1,0 +1,17 @@
+// Desks and release points for the tests.
+import random
+import ./desk { Desk, Point }
+
+pub const usual = Desk { magnets: desk.ring(3), friction: 0.2, max_steps: 2000 }
+
+pub fn scattered(edit rng: random.Rng, count: Size, reach: F64) -> List<Point> {
+  var points = List<Point>()
+  for _ in 0..count {
+    points.push(Point {
+      x: F32((2.0 * rng.float() - 1.0) * reach),
+      y: F32((2.0 * rng.float() - 1.0) * reach),
+    })
+  }
+
+  points
+}
