@@ -1,4 +1,5 @@
 // Reads the command line, and saves the poster.
+import chip
 import cli
 import io
 import ./desk { Desk, Point }
@@ -32,7 +33,7 @@ fn Options.poster(self) -> Poster {
   Poster {
     toy: Desk { magnets, friction: @friction, max_steps: @steps },
     view: View { width: @width, height: @height, center: @center, zoom: @zoom },
-    method: if @plain { :one_at_a_time } else { :side_by_side },
+    method: if @plain { :one_at_a_time } else { :side_by_side(Chip.vector_width()) },
   }
 }
 

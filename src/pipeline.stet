@@ -4,15 +4,18 @@
 // A step is one long chain of operations, and a processor can't look far enough ahead to overlap
 // many such chains. So a step is cut into stages, and each tick does every stage to a different
 // row. No work in a tick then waits for another stage's.
+import chip { VectorWidth }
 import masks
 import ./desk { Desk, Outcome, Point }
 import ./lanes { Swing }
 import ./plain
+import ./weights
 
 const row_size = 16
 const row_count = 8  // a power of two
 
 // How many rows each stage is behind the first, which measures the distances.
+const estimate_lag = 1
 const weigh_lag = 3
 const move_lag = 5
 
@@ -25,12 +28,13 @@ type RowIndex = Int where 0 <= it < row_count
 type Lane = Int where 0 <= it < row_size
 
 const zeros: Floats = [0.0; row_size]
+const ones: Floats = [1.0; row_size]
 
 // What the stages pass on to each other about one magnet.
 data Pull {
   dx: Floats = zeros,
   dy: Floats = zeros,
-  reach_squared: Floats = [1.0; row_size],
+  reach_squared: Floats = ones,
   weight: Floats = zeros,
 }
 
@@ -45,23 +49,30 @@ data Row {
 
   clock: Floats = zeros,                        // how long the bob has moved for in this burst
   steps_left: [u32; row_size] = [0; row_size],  // when this burst began
+  rough_inverse: Floats = ones,                 // of the first magnet's reach_squared
   pulls: [Pull; desk.max_magnets] = [Pull {}; desk.max_magnets],
   swing_in: [Size?; row_size] = [none; row_size],
 }
 
 type Ring = [Row; row_count]
 
-pub fn swing_all(toy: Desk, starts: [Point]) -> List<Outcome> {
+pub fn swing_all(toy: Desk, starts: [Point], width: VectorWidth) -> List<Outcome> {
   tested claim same as plain.swing_all
 
   var outcomes = List.filled(starts.size, Outcome.unsettled)
-  follow(toy, starts.size, i => starts[i], (i, outcome) => { outcomes[i] = outcome })
+  follow(toy, width, starts.size, i => starts[i], (i, outcome) => { outcomes[i] = outcome })
   outcomes
 }
 
 // Releases a bob at `start_of(i)` for each i below `count`, and reports how each ended, in any
 // order.
-simd fn follow(toy: Desk, count: Size, start_of: fn(Size) -> Point, report: fn(Size, Outcome)) {
+simd fn follow(
+  toy: Desk,
+  width: VectorWidth,
+  count: Size,
+  start_of: fn(Size) -> Point,
+  report: fn(Size, Outcome),
+) {
   if not toy.magnets.all(magnet => is_in_range(magnet.x, magnet.y)) {
     swings = List.filled_by(count, index => Swing.released(index, start_of(index), toy.max_steps))
     return lanes.finish_all(toy, swings, report)
@@ -105,43 +116,44 @@ simd fn follow(toy: Desk, count: Size, start_of: fn(Size) -> Point, report: fn(S
       }
 
       if released < count {
-        row.release(lane, released, start_of(released), toy.max_steps)
+        swing = Swing.released(released, start_of(released), toy.max_steps)
+        if is_in_range(swing.x, swing.y) { row.load(lane, swing) } else { leftovers.push(swing) }
         released += 1
       }
     }
 
-    match toy.magnets.size {
-      1 => turn<1>(edit ring, head, toy.magnets, speed_kept)
-      2 => turn<2>(edit ring, head, toy.magnets, speed_kept)
-      3 => turn<3>(edit ring, head, toy.magnets, speed_kept)
-      4 => turn<4>(edit ring, head, toy.magnets, speed_kept)
-      5 => turn<5>(edit ring, head, toy.magnets, speed_kept)
-      6 => turn<6>(edit ring, head, toy.magnets, speed_kept)
-      7 => turn<7>(edit ring, head, toy.magnets, speed_kept)
-      else => turn<8>(edit ring, head, toy.magnets, speed_kept)
-    }
-
+    turn(edit ring, head, toy.magnets, speed_kept, width)
     head = row_at(head + burst_steps)
   }
 
   lanes.finish_all(toy, leftovers, report)
 }
 
-// A time step of 0 only freezes a bob whose speed is finite, as it is if no magnet is too far away.
-fn is_in_range(x: F32, y: F32) -> Bool { x.mul_add(x, y * y) < 1e12 }
+// The ring only takes magnets and bobs whose numbers are below a million, and looks again after
+// each burst. A burst can't make them 4 times as large, so every reach_squared is in the range that
+// weights.stet needs. Every speed is finite too, so a time step of 0 does freeze a bob.
+inline fn is_in_range(x: F32, y: F32, vx: F32 = 0.0, vy: F32 = 0.0) -> Bool {
+  x.mul_add(x, y.mul_add(y, vx.mul_add(vx, vy * vy))) < 1e12
+}
 
 fn steps_in(time: F32) -> u32 {
   u32(time.mul_add(1.0 / desk.time_step, 0.5).to_int_clamped(0, burst_steps))
 }
 
-inline fn Row.release(edit self, lane: Lane, index: Size, start: Point, max_steps: u32) {
-  (@x[lane], @y[lane], @vx[lane], @vy[lane]) = (start.x, start.y, 0.0, 0.0)
-  (@time_step[lane], @steps_left[lane], @swing_in[lane]) = (desk.time_step, max_steps, index)
+inline fn Row.load(edit self, lane: Lane, swing: Swing) {
+  (@x[lane], @y[lane], @vx[lane], @vy[lane]) = (swing.x, swing.y, swing.vx, swing.vy)
+  (@steps_left[lane], @swing_in[lane]) = (swing.steps_left, swing.index)
+  @time_step[lane] = desk.time_step
 }
 
-// Returns a bit for each lane whose swing is over.
+// Returns a bit for each lane that's frozen, out of steps or out of range.
 inline fn Row.end_burst(edit self) -> u16 {
-  ended = masks.bitmask_x16(k => (@time_step[k] == 0.0) | (@steps_left[k] < burst_steps))
+  ended = masks.bitmask_x16(k => {
+    (@time_step[k] == 0.0)
+      | (@steps_left[k] < burst_steps)
+      | (not is_in_range(@x[k], @y[k], @vx[k], @vy[k]))
+  })
+
   for k in 0..row_size {
     @steps_left[k] = max(@steps_left[k], burst_steps) - burst_steps
   }
@@ -150,8 +162,49 @@ inline fn Row.end_burst(edit self) -> u16 {
   ended
 }
 
-// Runs a burst of ticks, over a desk with n magnets. The first stage starts at `head`.
-simd fn turn<n>(edit ring: Ring, head: RowIndex, magnets: [Point], speed_kept: F32) {
+// Runs a burst of ticks, with the first stage starting at `head`.
+inline fn turn(
+  edit ring: Ring,
+  head: RowIndex,
+  magnets: [Point],
+  speed_kept: F32,
+  width: VectorWidth,
+) {
+  match magnets.size {
+    1 => turn_over<1>(edit ring, head, magnets, speed_kept, width)
+    2 => turn_over<2>(edit ring, head, magnets, speed_kept, width)
+    3 => turn_over<3>(edit ring, head, magnets, speed_kept, width)
+    4 => turn_over<4>(edit ring, head, magnets, speed_kept, width)
+    5 => turn_over<5>(edit ring, head, magnets, speed_kept, width)
+    6 => turn_over<6>(edit ring, head, magnets, speed_kept, width)
+    7 => turn_over<7>(edit ring, head, magnets, speed_kept, width)
+    else => turn_over<8>(edit ring, head, magnets, speed_kept, width)
+  }
+}
+
+simd fn turn_over<n>(
+  edit ring: Ring,
+  head: RowIndex,
+  magnets: [Point],
+  speed_kept: F32,
+  width: VectorWidth,
+) {
+  // The divider is only the bottleneck with wide vectors and several magnets. Otherwise it's
+  // quicker to use it than to spare it.
+  if n >= 4 and width is :bytes64 {
+    run_ticks<n>(edit ring, head, magnets, speed_kept, spares_divider: true)
+  } else {
+    run_ticks<n>(edit ring, head, magnets, speed_kept, spares_divider: false)
+  }
+}
+
+inline fn run_ticks<n>(
+  edit ring: Ring,
+  head: RowIndex,
+  magnets: [Point],
+  speed_kept: F32,
+  spares_divider: Bool,
+) {
   require magnets.size == n
 
   var magnet_x = [zeros; n], magnet_y = [zeros; n]
@@ -165,9 +218,16 @@ simd fn turn<n>(edit ring: Ring, head: RowIndex, magnets: [Point], speed_kept: F
     var nearest = zeros, pull_x = zeros, pull_y = zeros
     var x = copy ring[measured].x, y = copy ring[measured].y
 
+    if spares_divider { ring[row_at(tick - estimate_lag)].estimate() }
+
     // Mixing the stages spreads the divisions out, which keeps the divider busy.
     for m in 0..n {
-      ring[weighed].pulls[m].weigh()
+      if spares_divider and m == 0 {
+        ring[weighed].weigh_first()
+      } else {
+        ring[weighed].pulls[m].weigh()
+      }
+
       distance = ring[measured].pulls[m].measure(magnet_x[m], magnet_y[m], x, y)
       for k in 0..row_size {
         nearest[k] = if m == 0 or distance[k] < nearest[k] { distance[k] } else { nearest[k] }
@@ -202,6 +262,20 @@ inline fn Pull.measure(
 
   (@dx, @dy, @reach_squared) = (dx, dy, reach_squared)
   distance
+}
+
+// These two stages weigh the first magnet without the divider.
+inline fn Row.estimate(edit self) {
+  for k in 0..row_size {
+    @rough_inverse[k] = weights.rough_inverse(@pulls[0].reach_squared[k])
+  }
+}
+
+inline fn Row.weigh_first(edit self) {
+  edit first = @pulls[0]
+  for k in 0..row_size {
+    first.weight[k] = weights.from_rough_inverse(@rough_inverse[k], first.reach_squared[k])
+  }
 }
 
 inline fn Pull.weigh(edit self) {

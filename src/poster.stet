@@ -1,4 +1,5 @@
 // Turns a desk and a view of it into a PNG, and a legend of who won.
+import chip { VectorWidth }
 import ./desk { Desk }
 import ./palette
 import ./pipeline
@@ -13,7 +14,7 @@ const usual_batch_size = 1 << 19
 // their number.
 const job_size = 2048
 
-pub type Method = side_by_side | one_at_a_time
+pub type Method = side_by_side(VectorWidth) | one_at_a_time
 pub data Poster { toy: Desk, view: View, method: Method }
 
 // How many pixels each magnet won.
@@ -43,7 +44,7 @@ pub fn Poster.draw<E>(self, write: fn([u8]) fails E, batch_size: Size = usual_ba
 fn Poster.paint(self, first: Int, edit inks: [u8]) {
   starts = List.filled_by(inks.size, i => @view.release_point(first + i))
   outcomes = match @method {
-    :side_by_side => pipeline.swing_all(@toy, starts)
+    :side_by_side(width) => pipeline.swing_all(@toy, starts, width)
     :one_at_a_time => plain.swing_all(@toy, starts)
   }
 

@@ -1,0 +1,24 @@
+// Works out a magnet's weight, `desk.magnet_kick / reach_squared`, with no division instruction.
+// It's right to the last bit, so it can stand in for the division while the divider is busy.
+//
+// It comes in two halves, so that the second doesn't have to wait for the first.
+import ./desk
+
+// Both halves need a reach_squared in this range, where none of their numbers can underflow.
+pub const min_reach_squared: F32 = 0.01
+pub const max_reach_squared: F32 = 1e30
+
+// Returns 1 / reach_squared, to about 13 bits.
+pub inline fn rough_inverse(reach_squared: F32) -> F32 {
+  // A float's bits are close to its logarithm, so negating them gives a guess that's within 6%.
+  guess = F32.from_bits(0x7ef3_11c7 -% reach_squared.bits())
+  error = (-reach_squared).mul_add(guess, 1.0)
+  error.mul_add(error, error).mul_add(guess, guess)
+}
+
+// Takes a step of Newton's method, multiplies, and then corrects the product by its remainder.
+pub inline fn from_rough_inverse(rough: F32, reach_squared: F32) -> F32 {
+  inverse = (-reach_squared).mul_add(rough, 1.0).mul_add(rough, rough)
+  weight = desk.magnet_kick * inverse
+  (-weight).mul_add(reach_squared, desk.magnet_kick).mul_add(inverse, weight)
+}
