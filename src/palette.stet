@@ -52,3 +52,11 @@ pub fn ink(outcome: Outcome, friction: Friction) -> u8 {
 pub fn winner_of(an_ink: u8) -> MagnetIndex? {
   if an_ink == 0 { none } else { MagnetIndex.of((Int(an_ink) - 1) / shades) }
 }
+
+// How many of these pixels a magnet won.
+pub simd fn count_won(inks: [u8], magnet: MagnetIndex) -> Int {
+  tested claim result == inks.count(an_ink => winner_of(an_ink) == magnet)
+
+  (brightest, darkest) = (u8(1 + magnet * shades), u8((magnet + 1) * shades))
+  inks.count(an_ink => (brightest <= an_ink) & (an_ink <= darkest))
+}

@@ -22,3 +22,11 @@ test "a longer swing is never brighter" (magnet: MagnetIndex, a: u16, b: u16) {
 test "the longest swing is dark, but not black" {
   for magnet in 0..hues.size { expect 150 < brightness(magnet, u32.max_value(), 0.2) < 260 }
 }
+
+test "each ink is counted for its own magnet, and no other" {
+  for an_ink in 0..=255 {
+    for magnet in 0..desk.max_magnets {
+      expect count_won([u8(an_ink)], magnet) == Int(winner_of(u8(an_ink)) == magnet)
+    }
+  }
+}

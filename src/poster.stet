@@ -29,7 +29,7 @@ pub fn Poster.draw<E>(self, write: fn([u8]) fails E, batch_size: Size = usual_ba
   for first in 0..@view.pixel_count() by batch_size {
     var inks = List.filled(min(batch_size, @view.pixel_count() - first), u8(0))
     inks.parallel_chunks(job_size, (offset, edit job) => @paint(first + offset, edit job))
-    tally.count(inks)
+    tally.count(inks, @toy.magnets.size)
     writer.add(inks, edit bytes)
     write(bytes)
     bytes.clear()
@@ -51,9 +51,12 @@ fn Poster.paint(self, first: Int, edit inks: [u8]) {
   for i, outcome in outcomes { inks[i] = palette.ink(outcome, @toy.friction) }
 }
 
-fn Tally.count(edit self, inks: [u8]) {
-  for ink in inks {
-    if palette.winner_of(ink) is some(magnet) { @won[magnet] += 1 } else { @unsettled += 1 }
+fn Tally.count(edit self, inks: [u8], magnets: desk.MagnetCount) {
+  @unsettled += inks.size
+  for magnet in 0..magnets {
+    won = palette.count_won(inks, magnet)
+    @won[magnet] += won
+    @unsettled -= won
   }
 }
 

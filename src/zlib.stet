@@ -6,13 +6,17 @@ const max_run = 258
 const end_of_block = 256
 const adler_modulus = 65_521
 
+// Data is handled this much at a time, which keeps the checksum's sums within 32 bits.
+const block_size = 4096
+
 type Symbol = Int where 0 <= it <= 285
+type CodeSize = Int where 0 <= it < 32
 
 pub type Compressor {
   // Bits that don't yet fill a byte, lowest first. At first they're the headers: 78 01 for zlib,
   // and then 1 and 01 for a last block with fixed codes.
   bits: u64 = 0x3_01_78,
-  bit_count: Int = 19,
+  bit_count: CodeSize = 19,
 
   adler_low: Int = 1,
   adler_high: Int = 0,
@@ -21,56 +25,114 @@ pub type Compressor {
 pub fn Compressor.new() -> Compressor { Compressor {} }
 
 pub fn Compressor.add(edit self, data: [u8], edit out: List<u8>) {
-  for byte in data {
-    @adler_low = (@adler_low + byte) % adler_modulus
-    @adler_high = (@adler_high + @adler_low) % adler_modulus
-  }
+  for block in data.chunks(block_size) { @add_to_checksum(block) }
 
-  var at = 0
-  while at < data.size {
-    var run = 0
-    while at > 0 and run < max_run and at + run < data.size and data[at + run] == data[at - 1] {
-      run += 1
-    }
-
-    if run >= min_run {
-      @put_run(run, edit out)
-      at += run
-    } else {
-      @put_symbol(data[at], edit out)
-      at += 1
-    }
-  }
+  var at: Size = 0
+  while at < data.size { at = @put_block(data, at, edit out) }
 }
 
 pub fn Compressor.finish(edit self, edit out: List<u8>) {
-  @put_symbol(end_of_block, edit out)
-  @put_bits(0, (8 - @bit_count) % 8, edit out)
+  // The code for the end of the block is all zeros, like the padding after it.
+  size = (@bit_count + fixed_code(end_of_block).size).ceil_div(8)
+  out.extend(@bits.le_bytes()[..size])
   out.put_be16(u16(@adler_high))
   out.put_be16(u16(@adler_low))
 }
 
-// Repeats the last byte `size` times.
-fn Compressor.put_run(edit self, size: Int, edit out: List<u8>) {
-  require min_run <= size <= max_run
+// Each byte is added to the high sum once for itself, and once for each byte after it.
+simd fn Compressor.add_to_checksum(edit self, block: [u8]) {
+  require block.size <= block_size
 
-  if size == max_run {
-    @put_symbol(285, edit out)
-  } else {
-    // The symbol gives the top three bits of the excess, and the rest follow it.
-    excess = u8(size - min_run)
-    extra_bits = max(Int(excess.bit_width()) - 3, 0)
-    @put_symbol(257 + 4 * extra_bits + Int(excess >> extra_bits), edit out)
-    @put_bits(u64(excess) % (u64(1) << extra_bits), extra_bits, edit out)
+  var low: u32 = 0, high: u32 = 0
+  for i, byte in block {
+    low += byte
+    high += u32(byte) * u32(block.size - i)
   }
 
-  @put_bits(0, 5, edit out)  // The code for a distance of 1
+  @adler_high = (@adler_high + @adler_low * block.size + high) % adler_modulus
+  @adler_low = (@adler_low + low) % adler_modulus
+}
+
+// Writes the codes that start in the block at `start`, and returns where the last of them ends.
+fn Compressor.put_block(edit self, data: [u8], start: Size, edit out: List<u8>) -> Size {
+  end = min(start + block_size, data.size)
+  var cursor = Cursor { at: out.size, bits: @bits, bit_count: @bit_count }
+
+  // No code is longer than two bytes for each that it stands for, and a store takes eight.
+  out.grow_by(2 * (end - start) + 8, 0)
+  edit room = out[..]
+  var at: Size = start
+  while at < end {
+    if starts_run(data, at) {
+      size = run_size(data, at)
+      cursor.put(run_codes[size - min_run], edit room)
+      at += size
+    } else {
+      cursor.put(literal_codes[data[at]], edit room)
+      at += 1
+    }
+  }
+
+  out.truncate(cursor.at)
+  (@bits, @bit_count) = (cursor.bits, cursor.bit_count)
+  at
+}
+
+// Whether the byte before `at` is repeated at least min_run times.
+inline fn starts_run(data: [u8], at: Size) -> Bool {
+  0 < at <= data.size - min_run and data.load_le32(at - 1) == u32(data[at]) * 0x0101_0101
+}
+
+// How many times the byte at `start` comes in a row, up to max_run.
+inline fn run_size(data: [u8], start: Size) -> Size {
+  end = min(start + max_run, data.size)
+  eight_times = u64(data[start]) * 0x0101_0101_0101_0101
+  var at = start
+  while at + 8 <= end {
+    difference = data.load_le64(at) ^ eight_times
+    if difference != 0 { return at + difference.trailing_zeros() / 8 - start }
+    at += 8
+  }
+
+  while at < end and data[at] == data[start] { at += 1 }
+  at - start
+}
+
+// Where the next code goes, and the bits that come before it in that byte.
+type Cursor { at: Size, bits: u64, bit_count: CodeSize }
+
+inline fn Cursor.put(edit self, code: Code, edit room: [u8]) {
+  bits = @bits | (u64(code.bits) << @bit_count)
+  bit_count = @bit_count + code.size
+  room.store_le64(@at, bits)
+  self = Cursor {
+    at: @at + (bit_count >> 3),
+    bits: bits >> (bit_count & 56),
+    bit_count: bit_count & 7,
+  }
 }
 
 // A code's bits are in the order that they're sent, lowest first.
-data Code { bits: u64, size: Int }
+data Code { bits: u32, size: CodeSize }
 
-const fixed_codes: List<Code> = List.filled_by(286, symbol => fixed_code(symbol))
+const literal_codes: List<Code> = List.filled_by(256, byte => fixed_code(byte))
+const run_codes: List<Code> = List.filled_by(max_run - min_run + 1, i => run_code(min_run + i))
+
+// Repeats the last byte `size` times. It ends with five zeros, the code for a distance of 1.
+fn run_code(size: Int) -> Code {
+  require min_run <= size <= max_run
+
+  if size == max_run {
+    return Code { bits: fixed_code(285).bits, size: fixed_code(285).size + 5 }
+  }
+
+  // The symbol gives the top three bits of the excess, and the rest follow it.
+  excess = u8(size - min_run)
+  extra_bits = max(Int(excess.bit_width()) - 3, 0)
+  symbol = fixed_code(257 + 4 * extra_bits + Int(excess >> extra_bits))
+  extra = u32(excess) % (u32(1) << extra_bits)
+  Code { bits: symbol.bits | (extra << symbol.size), size: symbol.size + extra_bits + 5 }
+}
 
 // RFC 1951, section 3.2.6
 fn fixed_code(symbol: Symbol) -> Code {
@@ -81,21 +143,7 @@ fn fixed_code(symbol: Symbol) -> Code {
     else => (0xc0 + symbol - 280, 8)
   }
 
-  var bits: u64 = 0
-  for i in 0..size { bits = bits * 2 + u64((code >> i) & 1) }
+  var bits: u32 = 0
+  for i in 0..size { bits = bits * 2 + u32((code >> i) & 1) }
   Code { bits, size }
-}
-
-fn Compressor.put_symbol(edit self, symbol: Symbol, edit out: List<u8>) {
-  @put_bits(fixed_codes[symbol].bits, fixed_codes[symbol].size, edit out)
-}
-
-fn Compressor.put_bits(edit self, bits: u64, count: Int, edit out: List<u8>) {
-  @bits |= bits << @bit_count
-  @bit_count += count
-  while @bit_count >= 8 {
-    out.push(u8.wrap(@bits))
-    @bits >>= 8
-    @bit_count -= 8
-  }
 }
