@@ -110,7 +110,7 @@ fn Lanes.outcome(self, lane: Lane, toy: Desk) -> Outcome {
 }
 
 // The nearest magnet, if it's close.
-pub inline fn close_magnet(magnets: Magnets, x: F32, y: F32) -> MagnetIndex? {
+pub fn close_magnet(magnets: Magnets, x: F32, y: F32) -> MagnetIndex? {
   var winner: MagnetIndex? = none, nearest = desk.close_squared
   for index, magnet in magnets {
     dx = magnet.x - x

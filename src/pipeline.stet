@@ -6,9 +6,8 @@
 // row. No work in a tick then waits for another stage's.
 import chip { VectorWidth }
 import masks
-import ./desk { Desk, Outcome, Point }
+import ./desk { Desk, MagnetIndex, Magnets, Outcome, Point }
 import ./lanes { Swing }
-import ./plain
 import ./weights
 
 const row_size = 16
@@ -23,9 +22,17 @@ const move_lag = 5
 // rows take turns, and each has taken this many steps since its last turn.
 const burst_steps = 17
 
+// Swings are made and reported this many at a time, which keeps that work out of the ring's way.
+const queue_size = 128
+
+// Swings that the ring can't take are finished once there are this many, to save memory.
+const max_leftovers = 2048
+
+// A float counts exactly to 16 times this. A swing that goes on longer leaves the ring.
+const max_counted_steps: u32 = 1 << 20
+
 type Floats = [F32; row_size]
 type RowIndex = Int where 0 <= it < row_count
-type Lane = Int where 0 <= it < row_size
 
 const zeros: Floats = [0.0; row_size]
 const ones: Floats = [1.0; row_size]
@@ -44,82 +51,71 @@ data Row {
   vx: Floats = zeros,
   vy: Floats = zeros,
 
-  // The mask. It's 0 for a lane that's frozen, whose position and clock then stay as they are.
+  // The mask. It's 0 for a lane that's frozen, whose position and steps then stay as they are.
   time_step: Floats = zeros,
 
-  clock: Floats = zeros,                        // how long the bob has moved for in this burst
-  steps_left: [u32; row_size] = [0; row_size],  // when this burst began
-  rough_inverse: Floats = ones,                 // of the first magnet's reach_squared
+  steps: Floats = zeros,         // how many the bob has taken
+  rough_inverse: Floats = ones,  // of the first magnet's reach_squared
   pulls: [Pull; desk.max_magnets] = [Pull {}; desk.max_magnets],
   swing_in: [Size?; row_size] = [none; row_size],
 }
 
 type Ring = [Row; row_count]
 
-pub fn swing_all(toy: Desk, starts: [Point], width: VectorWidth) -> List<Outcome> {
-  tested claim same as plain.swing_all
+data Start { index: Size, x: F32, y: F32 }
 
-  var outcomes = List.filled(starts.size, Outcome.unsettled)
-  follow(toy, width, starts.size, i => starts[i], (i, outcome) => { outcomes[i] = outcome })
-  outcomes
-}
+// A lane's numbers, when its swing was taken out of the ring.
+data Ending { index: Size, x: F32, y: F32, vx: F32, vy: F32, time_step: F32, steps: F32 }
 
-// Releases a bob at `start_of(i)` for each i below `count`, and reports how each ended, in any
+// Releases `count` bobs, each at the next start. Reports how each ended, by its number, in any
 // order.
-simd fn follow(
+pub simd fn follow(
   toy: Desk,
   width: VectorWidth,
   count: Size,
-  start_of: fn(Size) -> Point,
+  next_start: fn() -> Point,
   report: fn(Size, Outcome),
 ) {
-  if not toy.magnets.all(magnet => is_in_range(magnet.x, magnet.y)) {
-    swings = List.filled_by(count, index => Swing.released(index, start_of(index), toy.max_steps))
-    return lanes.finish_all(toy, swings, report)
-  }
-
-  var ring = [Row {}; row_count], head: RowIndex = 0
-  var released: Size = 0, leftovers = List<Swing>(), rows_emptied = 0
+  var ring = [Row {}; row_count], head: RowIndex = 0, rows_emptied = 0, released: Size = 0
+  var waiting = List<Start>(), endings = List<Ending>(), leftovers = List<Swing>()
+  var ended = u16.max_value()
+  magnets_in_range = toy.magnets.all(magnet => is_in_range(magnet.x, magnet.y))
   speed_kept = toy.speed_kept()
+  step_limit = F32(min(toy.max_steps, max_counted_steps))
   while rows_emptied < row_count {
-    // This row is between two steps, and the first stage doesn't need it for another tick.
-    edit row = ring[row_at(head + 1)]
-    steps_left = copy row.steps_left
-    clock = copy row.clock
-    var ended = row.end_burst()
-
-    // A ring takes as long half empty as full, so the last swings are left to fewer lanes.
-    if released == count {
-      ended = u16.max_value()
-      rows_emptied += 1
-    }
-
-    while ended != 0 {
-      lane = ended.trailing_zeros()
-      ended &= ended - 1
-      if row.swing_in[lane].take() is some(index) {
-        (x, y) = (row.x[lane], row.y[lane])
-        if row.time_step[lane] == 0.0 {
-          moved = steps_in(clock[lane])
-          if moved <= steps_left[lane] {
-            winner = lanes.close_magnet(toy.magnets, x, y) else panic("it froze near a magnet")
-            report(index, :settled(winner, toy.max_steps - steps_left[lane] + moved))
-          } else {
-            report(index, :unsettled)
-          }
-        } else if steps_left[lane] < burst_steps {
-          report(index, :unsettled)
+    while waiting.size < row_size and released < count {
+      for index in released..min(released + queue_size, count) {
+        start = next_start()
+        if magnets_in_range and is_in_range(start.x, start.y) {
+          waiting.push(Start { index, x: start.x, y: start.y })
         } else {
-          (vx, vy) = (row.vx[lane], row.vy[lane])
-          leftovers.push(Swing { index, x, y, vx, vy, steps_left: row.steps_left[lane] })
+          leftovers.push(Swing.released(index, start, toy.max_steps))
         }
       }
 
-      if released < count {
-        swing = Swing.released(released, start_of(released), toy.max_steps)
-        if is_in_range(swing.x, swing.y) { row.load(lane, swing) } else { leftovers.push(swing) }
-        released += 1
+      released = min(released + queue_size, count)
+      if leftovers.size >= max_leftovers {
+        lanes.finish_all(toy, leftovers, report)
+        leftovers.clear()
       }
+    }
+
+    // A ring takes as long half empty as full, so the last swings are left to fewer lanes.
+    is_draining = waiting.is_empty()
+    rows_emptied += Int(is_draining)
+
+    // This row is between two steps, and the first stage doesn't need it for another tick.
+    ring[row_at(head + 1)].replace(
+      if is_draining { u16.max_value() } else { ended },
+      edit waiting,
+      edit endings,
+    )
+
+    // The next row's lanes are chosen now, so that the branches on them don't hold up the ticks.
+    ended = ring[row_at(head + 2)].ended_lanes(step_limit)
+    if is_draining or endings.size >= queue_size {
+      report_endings(toy, endings, edit leftovers, report)
+      endings.clear()
     }
 
     turn(edit ring, head, toy.magnets, speed_kept, width)
@@ -129,37 +125,85 @@ simd fn follow(
   lanes.finish_all(toy, leftovers, report)
 }
 
+// Reports each swing that's over, and adds the rest to `leftovers`.
+inline fn report_endings(
+  toy: Desk,
+  endings: [Ending],
+  edit leftovers: List<Swing>,
+  report: fn(Size, Outcome),
+) {
+  spots = Spots.of(toy.magnets)
+  for ending in endings {
+    Ending { index, x, y, vx, vy, .. } = ending
+    steps = u32(ending.steps.to_int(0, u32.max_value()) else panic("it's a count"))
+    if steps > toy.max_steps {
+      report(index, :unsettled)
+    } else if ending.time_step == 0.0 {
+      report(index, :settled(spots.winner_at(x, y), steps))
+    } else {
+      leftovers.push(Swing { index, x, y, vx, vy, steps_left: toy.max_steps - steps })
+    }
+  }
+}
+
 // The ring only takes magnets and bobs whose numbers are below a million, and looks again after
-// each burst. A burst can't make them 4 times as large, so every reach_squared is in the range that
+// each burst. By then they can't be 10 times as large, so every reach_squared is in the range that
 // weights.stet needs. Every speed is finite too, so a time step of 0 does freeze a bob.
 inline fn is_in_range(x: F32, y: F32, vx: F32 = 0.0, vy: F32 = 0.0) -> Bool {
   x.mul_add(x, y.mul_add(y, vx.mul_add(vx, vy * vy))) < 1e12
 }
 
-fn steps_in(time: F32) -> u32 {
-  u32(time.mul_add(1.0 / desk.time_step, 0.5).to_int_clamped(0, burst_steps))
+// The magnets, laid out so that one vector holds them all. Spare places are infinitely far away.
+type Spots { x: [F32; desk.max_magnets], y: [F32; desk.max_magnets], magnets: read Magnets }
+
+fn Spots.of(magnets: Magnets) -> Spots {
+  var x = [F32.infinity(); desk.max_magnets], y = [F32.infinity(); desk.max_magnets]
+  for m, magnet in magnets { (x[m], y[m]) = (magnet.x, magnet.y) }
+  Spots { x, y, magnets }
 }
 
-inline fn Row.load(edit self, lane: Lane, swing: Swing) {
-  (@x[lane], @y[lane], @vx[lane], @vy[lane]) = (swing.x, swing.y, swing.vx, swing.vy)
-  (@steps_left[lane], @swing_in[lane]) = (swing.steps_left, swing.index)
-  @time_step[lane] = desk.time_step
+// The winner for a bob that froze here. It's rarely close to more than one magnet.
+inline fn Spots.winner_at(self, x: F32, y: F32) -> MagnetIndex {
+  var close: u32 = 0
+  for m in 0..desk.max_magnets {
+    (dx, dy) = (@x[m] - x, @y[m] - y)
+    close |= if dx.mul_add(dx, dy * dy) < desk.close_squared { u32(1) << m } else { 0 }
+  }
+
+  if close.is_power_of_two() { return close.trailing_zeros() }
+  lanes.close_magnet(@magnets, x, y) else panic("it froze near a magnet")
 }
 
 // Returns a bit for each lane that's frozen, out of steps or out of range.
-inline fn Row.end_burst(edit self) -> u16 {
-  ended = masks.bitmask_x16(k => {
+inline fn Row.ended_lanes(self, step_limit: F32) -> u16 {
+  masks.bitmask_x16(k => {
     (@time_step[k] == 0.0)
-      | (@steps_left[k] < burst_steps)
+      | (@steps[k] > step_limit)
       | (not is_in_range(@x[k], @y[k], @vx[k], @vy[k]))
   })
+}
 
-  for k in 0..row_size {
-    @steps_left[k] = max(@steps_left[k], burst_steps) - burst_steps
+// Takes the swings out of these lanes, and puts waiting ones in their place.
+inline fn Row.replace(
+  edit self,
+  lane_bits: u16,
+  edit waiting: List<Start>,
+  edit endings: List<Ending>,
+) {
+  var left = u32(lane_bits)
+  while left != 0 {
+    k = left.trailing_zeros()
+    left &= left - 1
+    if @swing_in[k].take() is some(index) {
+      (x, y, vx, vy) = (@x[k], @y[k], @vx[k], @vy[k])
+      endings.push(Ending { index, x, y, vx, vy, time_step: @time_step[k], steps: @steps[k] })
+    }
+
+    if waiting.pop() is some(start) {
+      (@x[k], @y[k], @vx[k], @vy[k]) = (start.x, start.y, 0.0, 0.0)
+      (@time_step[k], @steps[k], @swing_in[k]) = (desk.time_step, 0.0, start.index)
+    }
   }
-
-  @clock = zeros
-  ended
 }
 
 // Runs a burst of ticks, with the first stage starting at `head`.
@@ -293,8 +337,14 @@ inline fn Row.freeze_settled(edit self, nearest: Floats) {
   for k in 0..row_size {
     is_slow = @vx[k].mul_add(@vx[k], @vy[k] * @vy[k]) < desk.slow_squared
     @time_step[k] = if is_slow & (nearest[k] < desk.close_squared) { 0.0 } else { @time_step[k] }
-    @clock[k] += @time_step[k]
+    @steps[k] = count_step(@steps[k], @time_step[k])
   }
+}
+
+// Adds 1 unless the lane is frozen. The product is so near to 1 that the sum rounds to a whole
+// number.
+inline fn count_step(steps: F32, time_step: F32) -> F32 {
+  time_step.mul_add(1.0 / desk.time_step, steps)
 }
 
 inline fn Row.move(edit self, pull_x: Floats, pull_y: Floats, speed_kept: F32) {

@@ -1,4 +1,5 @@
 import random
+import ./plain
 import ./samples { scattered, usual }
 
 const lane_count = row_count * row_size
@@ -6,8 +7,27 @@ const lane_count = row_count * row_size
 // The ring hands its swings to lanes.stet when it has none left to release. This adds enough that
 // settle at once for it to finish all of `starts` itself, if they fit in its lanes.
 fn padded(toy: Desk, starts: [Point]) -> List<Point> {
-  bursts = Int(toy.max_steps) / burst_steps + 2
+  bursts = Int(toy.max_steps) / burst_steps + 3
   copy starts + List.filled(bursts * lane_count, toy.magnets[0])
+}
+
+fn swing_all(toy: Desk, starts: [Point], width: VectorWidth) -> List<Outcome> {
+  var outcomes = List<Outcome?>.filled(starts.size, none), released = 0
+  follow(
+    toy,
+    width,
+    starts.size,
+    () => {
+      released += 1
+      starts[released - 1]
+    },
+    (index, outcome) => {
+      expect outcomes[index] is none
+      outcomes[index] = outcome
+    },
+  )
+
+  outcomes.map(outcome => outcome else panic("every swing is reported"))
 }
 
 // Each width of vector has its own code, and they have to agree.
@@ -97,11 +117,21 @@ test "bobs that start out of range, or near its edge, end as they do alone" {
   expect_plain_outcomes(toy, padded(toy, starts))
 }
 
+test "thousands of bobs that are out of range are each reported once" {
+  starts = List.filled_by(2 * max_leftovers + 300, i => if i % 20 == 0 {
+    usual.magnets[1]
+  } else {
+    Point { x: 1e7, y: 0.0 }
+  })
+
+  expect_plain_outcomes(Desk { ..usual, max_steps: 3 }, starts)
+}
+
 test "a burst keeps a bob that was in range within what weights.stet needs" {
   // Each step is as bad as it could be: no friction, and every force the same way.
   strongest_pull = 0.11 * F64(desk.max_magnets)
   var distance = 1e6, speed = 1e6
-  for _ in 0..burst_steps {
+  for _ in 0..2 * burst_steps {
     speed += distance * F64(-desk.gravity_kick) + strongest_pull
     distance += speed * F64(desk.time_step)
   }
@@ -119,10 +149,12 @@ test "a lane that's used again keeps nothing from its last swing" {
   expect_plain_outcomes(Desk { ..usual, max_steps: u32(max_steps) }, starts)
 }
 
-test "a clock that has been added up gives the number of steps" {
-  var clock = F32(0)
-  for steps in 0..=burst_steps {
-    expect steps_in(clock) == steps
-    clock += desk.time_step
+test "a float counts every step that a swing can take in the ring" {
+  var steps = F32(0), wrong = 0
+  for count in 1..2 * Int(max_counted_steps) {
+    steps = count_step(steps, desk.time_step)
+    wrong += Int(steps != F32(count) or count_step(steps, 0.0) != steps)
   }
+
+  expect wrong == 0
 }

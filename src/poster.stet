@@ -42,13 +42,32 @@ pub fn Poster.draw<E>(self, write: fn([u8]) fails E, batch_size: Size = usual_ba
 
 // Fills `inks` with the pixels from `first` on.
 fn Poster.paint(self, first: Int, edit inks: [u8]) {
-  starts = List.filled_by(inks.size, i => @view.release_point(first + i))
-  outcomes = match @method {
-    :side_by_side(width) => pipeline.swing_all(@toy, starts, width)
-    :one_at_a_time => plain.swing_all(@toy, starts)
+  match @method {
+    :side_by_side(width) => paint_side_by_side(@toy, @view, first, edit inks, width)
+    :one_at_a_time => paint_plainly(@toy, @view, first, edit inks)
   }
+}
 
-  for i, outcome in outcomes { inks[i] = palette.ink(outcome, @toy.friction) }
+fn paint_plainly(toy: Desk, view: View, first: Int, edit inks: [u8]) {
+  require 0 <= first < view.pixel_count(), inks.size <= view.pixel_count() - first
+
+  for i, edit ink in inks {
+    ink = palette.ink(plain.swing(toy, view.release_point(first + i)), toy.friction)
+  }
+}
+
+fn paint_side_by_side(toy: Desk, view: View, first: Int, edit inks: [u8], width: VectorWidth) {
+  require 0 <= first < view.pixel_count(), inks.size <= view.pixel_count() - first
+  tested claim same as paint_plainly
+
+  var scan = view.scan_from(first)
+  pipeline.follow(
+    toy,
+    width,
+    inks.size,
+    () => scan.next(),
+    (i, outcome) => { inks[i] = palette.ink(outcome, toy.friction) },
+  )
 }
 
 fn Tally.count(edit self, inks: [u8], magnets: desk.MagnetCount) {

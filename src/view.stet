@@ -24,3 +24,33 @@ pub fn View.release_point(self, pixel: Int) -> Point {
     y: F32(F64(@center.y) + F64(up) * half_pixel / @zoom),
   }
 }
+
+// Gives the release points of one pixel after another, with less arithmetic for each.
+pub type Scan { view: View, half_pixel: F64, right: Int, up: Int, y: F32 }
+
+pub fn View.scan_from(self, pixel: Int) -> Scan {
+  require 0 <= pixel < @pixel_count()
+
+  Scan {
+    view: self,
+    half_pixel: half_span / F64(min(@width, @height)),
+    right: 2 * (pixel % @width) + 1 - @width,
+    up: @height - 1 - 2 * (pixel / @width),
+    y: @release_point(pixel).y,
+  }
+}
+
+pub inline fn Scan.next(edit self) -> Point {
+  if @right > @view.width {
+    (@right, @up) = (1 - @view.width, @up - 2)
+    @y = @shifted(@view.center.y, @up)
+  }
+
+  x = @shifted(@view.center.x, @right)
+  @right += 2
+  Point { x, y: @y }
+}
+
+fn Scan.shifted(self, center: F32, half_pixels: Int) -> F32 {
+  F32(F64(center) + F64(half_pixels) * @half_pixel / @view.zoom)
+}

@@ -26,3 +26,12 @@ test "the middle pixel is the center, however far out the view is" {
   view = View { width: 3, height: 3, center: Point { x: 1.0, y: -2.0 }, zoom: 1e-320 }
   expect view.release_point(4) == view.center
 }
+
+test "a scan gives each pixel's release point, from wherever it starts" (view: View, first: Size) {
+  start = first % view.pixel_count()
+  var scan = view.scan_from(start)
+  for pixel in start..min(start + 50, view.pixel_count()) {
+    (point, expected) = (scan.next(), view.release_point(pixel))
+    expect point.x.bits() == expected.x.bits() and point.y.bits() == expected.y.bits()
+  }
+}

@@ -50,6 +50,9 @@ def test_real_vector_instructions_match_the_plain_version():
         "--magnets 5 --friction 0.05 --width 301 --height 199",
         "--magnets 8 --steps 333 --width 127 --height 255",
         "--magnet 1,0 --magnet -0.7,0.9 --magnet 0,-1.2 --center 2,1 --zoom 40 --width 200",
+        # Swings of over a million steps, and swings that start over a million away
+        "--magnets 4 --friction 0.00008 --steps 1500000 --width 12 --height 12",
+        "--magnets 5 --friction 1.4 --zoom 0.000002 --width 90 --height 90",
     ]:
         assert run("-", *options.split()) == run("-", "--plain", *options.split()), options
 
