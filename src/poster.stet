@@ -1,5 +1,6 @@
 // Turns a desk and a view of it into a PNG, and a legend of who won.
 import chip { VectorWidth }
+import parallel
 import ./desk { Desk }
 import ./palette
 import ./pipeline
@@ -10,12 +11,16 @@ import ./view { View }
 // This many pixels are worked out and then written, so memory doesn't grow with the poster.
 const usual_batch_size = 1 << 19
 
-// A core takes this many pixels at a time. Lanes go idle at the end of a job, so it's many times
-// their number.
-const job_size = 2048
+// A core takes one job of pixels at a time. Lanes go idle at the end of a job, and cores at the end
+// of a batch. So the jobs start large and shrink, each taking this share of what's left.
+const job_share = 8
+const min_job_size = 1024
+const max_job_size = 32768
 
 pub type Method = side_by_side(VectorWidth) | one_at_a_time
 pub data Poster { toy: Desk, view: View, method: Method }
+
+data Job { first: Int, size: Size }
 
 // How many pixels each magnet won.
 pub data Tally { won: [Int; desk.max_magnets] = [0; desk.max_magnets], unsettled: Int = 0 }
@@ -25,12 +30,15 @@ pub fn Poster.draw<E>(self, write: fn([u8]) fails E, batch_size: Size = usual_ba
   require batch_size > 0
 
   var tally = Tally {}, bytes = List<u8>()
+  var stretches = List<png.Stretch>()  // Each batch uses their memory again.
   var writer = png.start(@view.width, @view.height, palette.colors, edit bytes)
   for first in 0..@view.pixel_count() by batch_size {
-    var inks = List.filled(min(batch_size, @view.pixel_count() - first), u8(0))
-    inks.parallel_chunks(job_size, (offset, edit job) => @paint(first + offset, edit job))
-    tally.count(inks, @toy.magnets.size)
-    writer.add(inks, edit bytes)
+    jobs = jobs_of(first, min(first + batch_size, @view.pixel_count()))
+    stretches.grow_to(jobs.size, png.Stretch.new())
+    var tallies = List.filled(jobs.size, Tally {})
+    parallel.each_index(jobs.size, k => { tallies[k] = @run(jobs[k], edit stretches[k]) })
+    for counts in tallies { tally.add(counts) }
+    writer.add(stretches[..jobs.size], edit bytes)
     write(bytes)
     bytes.clear()
   }
@@ -38,6 +46,25 @@ pub fn Poster.draw<E>(self, write: fn([u8]) fails E, batch_size: Size = usual_ba
   writer.finish(edit bytes)
   write(bytes)
   tally
+}
+
+fn jobs_of(start: Int, end: Int) -> List<Job> {
+  var jobs = List<Job>(), first = start
+  while first < end {
+    size = min(((end - first) / job_share).clamp(min_job_size, max_job_size), end - first)
+    jobs.push(Job { first, size })
+    first += size
+  }
+
+  jobs
+}
+
+fn Poster.run(self, job: Job, edit stretch: png.Stretch) -> Tally {
+  var room = [u8(0); max_job_size]
+  edit inks = room[..job.size]
+  @paint(job.first, edit inks)
+  stretch.set(@view.width, job.first, inks)
+  Tally.of(inks, @toy.magnets.size)
 }
 
 // Fills `inks` with the pixels from `first` on.
@@ -70,13 +97,15 @@ fn paint_side_by_side(toy: Desk, view: View, first: Int, edit inks: [u8], width:
   )
 }
 
-fn Tally.count(edit self, inks: [u8], magnets: desk.MagnetCount) {
-  @unsettled += inks.size
-  for magnet in 0..magnets {
-    won = palette.count_won(inks, magnet)
-    @won[magnet] += won
-    @unsettled -= won
-  }
+fn Tally.of(inks: [u8], magnets: desk.MagnetCount) -> Tally {
+  var won = [0; desk.max_magnets]
+  for magnet in 0..magnets { won[magnet] = palette.count_won(inks, magnet) }
+  Tally { won, unsettled: inks.size - won.sum() }
+}
+
+fn Tally.add(edit self, other: Tally) {
+  for magnet, won in other.won { @won[magnet] += won }
+  @unsettled += other.unsettled
 }
 
 // A line for each color, with the share of the poster that it covers.

@@ -10,13 +10,14 @@ const adler_modulus = 65_521
 const block_size = 4096
 
 type Symbol = Int where 0 <= it <= 285
-type CodeSize = Int where 0 <= it < 32
+type BitCount = Int where 0 <= it < 32
+type CodeSize = Int where 0 <= it <= 32
 
 pub type Compressor {
   // Bits that don't yet fill a byte, lowest first. At first they're the headers: 78 01 for zlib,
   // and then 1 and 01 for a last block with fixed codes.
   bits: u64 = 0x3_01_78,
-  bit_count: CodeSize = 19,
+  bit_count: BitCount = 19,
 
   adler_low: Int = 1,
   adler_high: Int = 0,
@@ -29,6 +30,48 @@ pub fn Compressor.add(edit self, data: [u8], edit out: List<u8>) {
 
   var at: Size = 0
   while at < data.size { at = @put_block(data, at, edit out) }
+}
+
+// Data that's compressed ahead of its turn, as on another core, to be appended to a stream later.
+pub type Part { compressor: Compressor, bytes: List<u8>, data_size: Size }
+
+pub fn Part.new() -> Part {
+  Part { compressor: Compressor { bits: 0, bit_count: 0, adler_low: 0 }, bytes: [], data_size: 0 }
+}
+
+// Empties it, and makes room for this much data, so that it needn't be moved as it grows.
+pub fn Part.restart(edit self, data_size: Size) {
+  @bytes.clear()
+  @bytes.reserve_exact(max_compressed_size(data_size))
+  self = Part { ..Part.new(), bytes: replace(edit @bytes, []) }
+}
+
+// No code has more than 9 bits for each byte that it stands for, except that a block's last code
+// may be a run that goes past its end. That and the last store need the extra room.
+pub fn max_compressed_size(data_size: Int) -> Int { data_size + data_size / 8 + 16 }
+
+pub fn Part.add(edit self, data: [u8]) {
+  @compressor.add(data, edit @bytes)
+  @data_size += data.size
+}
+
+// This has the same effect as adding the part's data here.
+pub fn Compressor.append(edit self, part: Part, edit out: List<u8>) {
+  if part.data_size == 0 { return }
+  @add_sums(part.compressor.adler_low, part.compressor.adler_high, part.data_size)
+
+  var cursor = Cursor { at: out.size, bits: @bits, bit_count: @bit_count }
+  out.grow_by(part.bytes.size + 16, 0)
+  edit room = out[..]
+  whole = part.bytes.size - part.bytes.size % 4
+  for at in 0..whole by 4 {
+    cursor.put(Code { bits: part.bytes.load_le32(at), size: 32 }, edit room)
+  }
+
+  for byte in part.bytes[whole..] { cursor.put(Code { bits: byte, size: 8 }, edit room) }
+  cursor.put(Code { bits: u32(part.compressor.bits), size: part.compressor.bit_count }, edit room)
+  out.truncate(cursor.at)
+  (@bits, @bit_count) = (cursor.bits, cursor.bit_count)
 }
 
 pub fn Compressor.finish(edit self, edit out: List<u8>) {
@@ -49,7 +92,12 @@ simd fn Compressor.add_to_checksum(edit self, block: [u8]) {
     high += u32(byte) * u32(block.size - i)
   }
 
-  @adler_high = (@adler_high + @adler_low * block.size + high) % adler_modulus
+  @add_sums(low, high, block.size)
+}
+
+// Takes in the sums of `size` more bytes, which were counted from 0.
+fn Compressor.add_sums(edit self, low: Int, high: Int, size: Size) {
+  @adler_high = (@adler_high + @adler_low * (size % adler_modulus) + high) % adler_modulus
   @adler_low = (@adler_low + low) % adler_modulus
 }
 
@@ -57,9 +105,7 @@ simd fn Compressor.add_to_checksum(edit self, block: [u8]) {
 fn Compressor.put_block(edit self, data: [u8], start: Size, edit out: List<u8>) -> Size {
   end = min(start + block_size, data.size)
   var cursor = Cursor { at: out.size, bits: @bits, bit_count: @bit_count }
-
-  // No code is longer than two bytes for each that it stands for, and a store takes eight.
-  out.grow_by(2 * (end - start) + 8, 0)
+  out.grow_by(max_compressed_size(end - start), 0)
   edit room = out[..]
   var at: Size = start
   while at < end {
@@ -99,7 +145,7 @@ inline fn run_size(data: [u8], start: Size) -> Size {
 }
 
 // Where the next code goes, and the bits that come before it in that byte.
-type Cursor { at: Size, bits: u64, bit_count: CodeSize }
+type Cursor { at: Size, bits: u64, bit_count: BitCount }
 
 inline fn Cursor.put(edit self, code: Code, edit room: [u8]) {
   bits = @bits | (u64(code.bits) << @bit_count)

@@ -33,6 +33,20 @@ test "any pieces read back as one" (runs: List<List<(u8, u8)>>) {
   expect inflate(compressed(pieces)) == pieces.flatten()
 }
 
+test "a part makes the same stream as its pieces, wherever it goes" (
+  before: List<List<u8>>,
+  inside: List<List<u8>>,
+  after: List<List<u8>>,
+) {
+  var compressor = Compressor.new(), part = Part.new(), out = List<u8>()
+  for piece in inside { part.add(piece) }
+  for piece in before { compressor.add(piece, edit out) }
+  compressor.append(part, edit out)
+  for piece in after { compressor.add(piece, edit out) }
+  compressor.finish(edit out)
+  expect out == plainly_compressed(before + inside + after)
+}
+
 test "a long run takes little room" { expect compressed([List.filled(10_000, u8(7))]).size < 80 }
 
 test "short runs of a few bytes, like a poster's, read back" (seed: u32) {
