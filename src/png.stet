@@ -50,31 +50,55 @@ pub fn start(width: Side, height: Side, colors: [[u8; 3]], edit out: List<u8>) -
   Writer { width, height, compressor: zlib.Compressor.new() }
 }
 
-// Adds a chunk with the next pixels. They may stop anywhere in a row.
-pub fn Writer.add(edit self, stretches: [Stretch], edit out: List<u8>) {
-  chunk = start_chunk("IDAT", edit out)
-  var row = List<u8>()  // the pixels that haven't been compressed, up to pixels_written
+// Writes a chunk with the next pixels, in small pieces. They may stop anywhere in a row.
+pub fn Writer.add<E>(edit self, stretches: [Stretch], write: fn([u8]) fails E) {
+  seams = @seams_between(stretches)
+  bit_size =
+    seams.sum(seam => seam.bit_size()) + stretches.sum(stretch => stretch.whole_rows.bit_size())
+  write(u32(@compressor.appended_size(bit_size)).be_bytes())
+  write("IDAT")
+  var checksum = crc.crc32(0, "IDAT"), piece = List<u8>()
+  for i, seam in seams {
+    piece.clear()
+    @compressor.append(seam, edit piece)
+    if stretches.get(i) is some(stretch) { @compressor.append(stretch.whole_rows, edit piece) }
+    checksum = crc.crc32(checksum, piece)
+    write(piece)
+  }
+
+  write(checksum.be_bytes())
+}
+
+// Compresses what the stretches left. There's a part to go before each one's whole rows, and one to
+// go after them all.
+fn Writer.seams_between(edit self, stretches: [Stretch]) -> List<zlib.Part> {
+  var seams = List<zlib.Part>(), row = List<u8>()
   for stretch in stretches {
     if stretch.first != @pixels_written { panic("stretches have to be in order") }
     row.extend(stretch.head)
-    if (stretch.first + stretch.head.size) % @width == 0 {
-      @add_within_row(stretch.first + stretch.head.size, row, edit out)
-      @compressor.append(stretch.whole_rows, edit out)
+    end = stretch.first + stretch.head.size
+    if end % @width == 0 {
+      seams.push(@part_of_row(row, end))
       overwrite(edit row, stretch.tail)
+    } else {
+      seams.push(zlib.Part.new())  // The row goes on into the next stretch.
     }
 
     @pixels_written += stretch.size
   }
 
-  @add_within_row(@pixels_written, row, edit out)
-  end_chunk(chunk, edit out)
+  seams.push(@part_of_row(row, @pixels_written))
+  seams
 }
 
-// Compresses the pixels that come just before `end`.
-fn Writer.add_within_row(edit self, end: Int, pixels: [u8], edit out: List<u8>) {
-  if pixels.is_empty() { return }
-  if (end - pixels.size) % @width == 0 { @compressor.add(no_filter, edit out) }
-  @compressor.add(pixels, edit out)
+// Compresses some pixels of one row, which come just before `end`.
+fn Writer.part_of_row(self, pixels: [u8], end: Int) -> zlib.Part {
+  var part = zlib.Part.new()
+  if pixels.is_empty() { return part }
+  part.restart(pixels.size + 1)
+  if (end - pixels.size) % @width == 0 { part.add(no_filter) }
+  part.add(pixels)
+  part
 }
 
 pub fn Writer.finish(edit self, edit out: List<u8>) {
@@ -87,20 +111,8 @@ pub fn Writer.finish(edit self, edit out: List<u8>) {
 }
 
 fn put_chunk(kind: [u8], data: [u8], edit out: List<u8>) {
-  chunk = start_chunk(kind, edit out)
-  out.extend(data)
-  end_chunk(chunk, edit out)
-}
-
-// Returns where the chunk starts, so that `end_chunk` can fill in its size.
-fn start_chunk(kind: [u8], edit out: List<u8>) -> Size {
-  chunk = out.size
-  out.put_be32(0)
+  out.put_be32(u32(data.size))
   out.extend(kind)
-  chunk
-}
-
-fn end_chunk(chunk: Size, edit out: List<u8>) {
-  out.store_be32(chunk, u32(out.size - chunk - 8))
-  out.put_be32(crc.crc32(0, out[chunk + 4..]))
+  out.extend(data)
+  out.put_be32(crc.crc32(crc.crc32(0, kind), data))
 }

@@ -22,7 +22,10 @@ test "a picture reads back, however it was cut into pieces" (
   var file = List<u8>()
   var writer = start(width, height, colors, edit file)
   for first in 0..pixels.size by piece_size {
-    writer.add([stretch_of(width, first, pixels[first..].first_items(piece_size))], edit file)
+    writer.add(
+      [stretch_of(width, first, pixels[first..].first_items(piece_size))],
+      bytes => file.extend(bytes),
+    )
   }
 
   writer.finish(edit file)
@@ -63,7 +66,7 @@ test "the file is the same however a chunk was cut into stretches" (
       at = end
     }
 
-    writer.add(stretches, edit file)
+    writer.add(stretches, bytes => file.extend(bytes))
     plain_writer.add_plainly(pixels[first..at], edit plain_file)
   }
 

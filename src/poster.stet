@@ -32,26 +32,30 @@ pub fn Poster.draw<E>(self, write: fn([u8]) fails E, batch_size: Size = usual_ba
   var tally = Tally {}, bytes = List<u8>()
   var stretches = List<png.Stretch>()  // Each batch uses their memory again.
   var writer = png.start(@view.width, @view.height, palette.colors, edit bytes)
+  write(bytes)
   for first in 0..@view.pixel_count() by batch_size {
-    jobs = jobs_of(first, min(first + batch_size, @view.pixel_count()))
+    jobs = jobs_of(first, min(first + batch_size, @view.pixel_count()), @view.width)
     stretches.grow_to(jobs.size, png.Stretch.new())
     var tallies = List.filled(jobs.size, Tally {})
     parallel.each_index(jobs.size, k => { tallies[k] = @run(jobs[k], edit stretches[k]) })
     for counts in tallies { tally.add(counts) }
-    writer.add(stretches[..jobs.size], edit bytes)
-    write(bytes)
-    bytes.clear()
+    writer.add(stretches[..jobs.size], write)
   }
 
+  bytes.clear()
   writer.finish(edit bytes)
   write(bytes)
   tally
 }
 
-fn jobs_of(start: Int, end: Int) -> List<Job> {
+fn jobs_of(start: Int, end: Int, width: png.Side) -> List<Job> {
   var jobs = List<Job>(), first = start
   while first < end {
-    size = min(((end - first) / job_share).clamp(min_job_size, max_job_size), end - first)
+    var size = ((end - first) / job_share).clamp(min_job_size, max_job_size)
+
+    // A job compresses only its whole rows, so it stops at the end of one if it can.
+    if size >= width { size -= (first + size) % width }
+    size = min(size, end - first)
     jobs.push(Job { first, size })
     first += size
   }

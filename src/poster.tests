@@ -27,7 +27,7 @@ test "each pixel is its own swing's color, however the work is cut up" (
 test "pixels keep their places across several jobs" {
   toy = Desk { magnets: desk.ring(5), friction: 0.2, max_steps: 8 }
   frame = View { width: 75, height: 60, center: Point { x: 0.0, y: 0.0 }, zoom: 2.5 }
-  expect jobs_of(0, frame.pixel_count()).size > 2
+  expect jobs_of(0, frame.pixel_count(), frame.width).size > 2
   var file = List<u8>()
   _ = Poster { toy, view: frame, method: :side_by_side(:bytes64) }.draw(bytes => file.extend(bytes))
   for pixel, color in read_png(file).pixels {
@@ -35,10 +35,10 @@ test "pixels keep their places across several jobs" {
   }
 }
 
-test "jobs cover their batch in order, with no gaps" (start: u32, size: u32) {
+test "jobs cover their batch in order, with no gaps" (start: u32, size: u32, width: png.Side) {
   end = Int(start) + size % usual_batch_size
   var covered = Int(start)
-  for job in jobs_of(start, end) {
+  for job in jobs_of(start, end, width) {
     expect job.first == covered and 0 < job.size <= max_job_size
     covered += job.size
   }

@@ -55,6 +55,13 @@ pub fn Part.add(edit self, data: [u8]) {
   @data_size += data.size
 }
 
+pub fn Part.bit_size(self) -> Int { 8 * @bytes.size + @compressor.bit_count }
+
+// How many bytes will come out as parts with this many bits in all are appended.
+pub fn Compressor.appended_size(self, bit_size: Int) -> Int {
+  if bit_size == 0 { 0 } else { (@bit_count + bit_size) / 8 }
+}
+
 // This has the same effect as adding the part's data here.
 pub fn Compressor.append(edit self, part: Part, edit out: List<u8>) {
   if part.data_size == 0 { return }
