@@ -1,5 +1,6 @@
 import random
 import ./plain
+import ./ring { burst_steps, row_count, row_size }
 import ./samples { scattered, usual }
 
 const lane_count = row_count * row_size
@@ -127,19 +128,6 @@ test "thousands of bobs that are out of range are each reported once" {
   expect_plain_outcomes(Desk { ..usual, max_steps: 3 }, starts)
 }
 
-test "a burst keeps a bob that was in range within what weights.stet needs" {
-  // Each step is as bad as it could be: no friction, and every force the same way.
-  strongest_pull = 0.11 * F64(desk.max_magnets)
-  var distance = 1e6, speed = 1e6
-  for _ in 0..2 * burst_steps {
-    speed += distance * F64(-desk.gravity_kick) + strongest_pull
-    distance += speed * F64(desk.time_step)
-  }
-
-  expect not is_in_range(1.001e6, 0.0) and not is_in_range(0.0, 0.0, 0.0, 1.001e6)
-  expect (distance + 1e6).powi(4) < F64(weights.max_reach_squared)
-}
-
 test "a lane that's used again keeps nothing from its last swing" {
   // Swings that are cut off at speed alternate with those that settle at once, or soon.
   var rng = random.new(2)
@@ -147,14 +135,4 @@ test "a lane that's used again keeps nothing from its last swing" {
   starts = far.flat_map(start => [start, usual.magnets[0], Point { x: 0.02, y: 1.11 }])
   max_steps = each(0, burst_steps - 1, burst_steps, burst_steps + 1, 100)
   expect_plain_outcomes(Desk { ..usual, max_steps: u32(max_steps) }, starts)
-}
-
-test "a float counts every step that a swing can take in the ring" {
-  var steps = F32(0), wrong = 0
-  for count in 1..2 * Int(max_counted_steps) {
-    steps = count_step(steps, desk.time_step)
-    wrong += Int(steps != F32(count) or count_step(steps, 0.0) != steps)
-  }
-
-  expect wrong == 0
 }

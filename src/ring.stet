@@ -1,0 +1,261 @@
+// Follows 128 swings at once, in a ring of SIMD rows. Each lane does plain.stet's arithmetic in
+// plain.stet's order, so make any change to it there first.
+//
+// A step is one long chain of operations, and a processor can't look far enough ahead to overlap
+// many such chains. So a step is cut into stages, and each tick does every stage to a different
+// row. No work in a tick then waits for another stage's.
+import chip { VectorWidth }
+import masks
+import ./desk { Desk }
+import ./weights
+
+pub const row_size = 16
+pub const row_count = 8  // a power of two
+
+// How many rows each stage is behind the first, which measures the distances.
+const estimate_lag = 1
+const weigh_lag = 3
+const move_lag = 5
+
+// One row gets new swings after this many ticks. It's one more than a multiple of row_count, so the
+// rows take turns, and each has taken this many steps since its last turn.
+pub const burst_steps = 17
+
+// A float counts exactly to 16 times this. A swing that goes on longer leaves the ring.
+const max_counted_steps: u32 = 1 << 20
+
+type Floats = [F32; row_size]
+type RowIndex = Int where 0 <= it < row_count
+
+const zeros: Floats = [0.0; row_size]
+const ones: Floats = [1.0; row_size]
+
+// What the stages pass on to each other about one magnet.
+data Pull {
+  dx: Floats = zeros,
+  dy: Floats = zeros,
+  reach_squared: Floats = ones,
+  weight: Floats = zeros,
+}
+
+data Row {
+  x: Floats = zeros,
+  y: Floats = zeros,
+  vx: Floats = zeros,
+  vy: Floats = zeros,
+
+  // The mask. It's 0 for a lane that's frozen, whose position and steps then stay as they are.
+  time_step: Floats = zeros,
+
+  steps: Floats = zeros,         // how many the bob has taken
+  rough_inverse: Floats = ones,  // of the first magnet's reach_squared
+  pulls: [Pull; desk.max_magnets] = [Pull {}; desk.max_magnets],
+  swing_in: [Size?; row_size] = [none; row_size],
+}
+
+pub type Ring {
+  rows: [Row; row_count] = [Row {}; row_count],
+  head: RowIndex = 0,                  // the next row for the first stage
+  next_to_end: u16 = u16.max_value(),  // a bit for each lane to refill in the row after that
+  magnets: read desk.Magnets,
+  speed_kept: F32,
+  step_limit: F32,
+  width: VectorWidth,
+}
+
+// A swing that's ready for a lane. Like every magnet, it has to be in range.
+pub data Start { index: Size, x: F32, y: F32 }
+
+// A lane's numbers, when its swing was taken out of the ring.
+pub data Ending { index: Size, x: F32, y: F32, vx: F32, vy: F32, time_step: F32, steps: F32 }
+
+pub fn Ring.new(toy: Desk, width: VectorWidth) -> Ring {
+  Ring {
+    magnets: toy.magnets,
+    speed_kept: toy.speed_kept(),
+    step_limit: F32(min(toy.max_steps, max_counted_steps)),
+    width,
+  }
+}
+
+// Gives one row new swings in place of those that have ended, and runs a burst of ticks. If none
+// are waiting, it takes out all that row's swings, so row_count such calls empty the ring.
+pub inline fn Ring.advance(edit self, edit waiting: List<Start>, edit endings: List<Ending>) {
+  // This row is between two steps, and the first stage doesn't need it for another tick.
+  lane_bits = if waiting.is_empty() { u16.max_value() } else { @next_to_end }
+  @rows[row_at(@head + 1)].replace(lane_bits, edit waiting, edit endings)
+
+  // The next row's lanes are chosen now, so that the branches on them don't hold up the ticks.
+  @next_to_end = @rows[row_at(@head + 2)].ended_lanes(@step_limit)
+  match @magnets.size {
+    1 => @run_burst<1>()
+    2 => @run_burst<2>()
+    3 => @run_burst<3>()
+    4 => @run_burst<4>()
+    5 => @run_burst<5>()
+    6 => @run_burst<6>()
+    7 => @run_burst<7>()
+    else => @run_burst<8>()
+  }
+
+  @head = row_at(@head + burst_steps)
+}
+
+// The ring only takes magnets and bobs whose numbers are below a million, and looks again after
+// each burst. By then they can't be 10 times as large, so every reach_squared is in the range that
+// weights.stet needs. Every speed is finite too, so a time step of 0 does freeze a bob.
+pub inline fn is_in_range(x: F32, y: F32, vx: F32 = 0.0, vy: F32 = 0.0) -> Bool {
+  x.mul_add(x, y.mul_add(y, vx.mul_add(vx, vy * vy))) < 1e12
+}
+
+// Returns a bit for each lane that's frozen, out of steps or out of range.
+inline fn Row.ended_lanes(self, step_limit: F32) -> u16 {
+  masks.bitmask_x16(k => {
+    (@time_step[k] == 0.0)
+      | (@steps[k] > step_limit)
+      | (not is_in_range(@x[k], @y[k], @vx[k], @vy[k]))
+  })
+}
+
+// Takes the swings out of these lanes, and puts waiting ones in their place.
+inline fn Row.replace(
+  edit self,
+  lane_bits: u16,
+  edit waiting: List<Start>,
+  edit endings: List<Ending>,
+) {
+  var left = u32(lane_bits)
+  while left != 0 {
+    k = left.trailing_zeros()
+    left &= left - 1
+    if @swing_in[k].take() is some(index) {
+      (x, y, vx, vy) = (@x[k], @y[k], @vx[k], @vy[k])
+      endings.push(Ending { index, x, y, vx, vy, time_step: @time_step[k], steps: @steps[k] })
+    }
+
+    if waiting.pop() is some(start) {
+      (@x[k], @y[k], @vx[k], @vy[k]) = (start.x, start.y, 0.0, 0.0)
+      (@time_step[k], @steps[k], @swing_in[k]) = (desk.time_step, 0.0, start.index)
+    }
+  }
+}
+
+// There's a copy of this for each number of magnets.
+simd fn Ring.run_burst<n>(edit self) {
+  // The divider is only the bottleneck with wide vectors and several magnets. Otherwise it's
+  // quicker to use it than to spare it.
+  if n >= 4 and @width is :bytes64 {
+    @run_ticks<n>(spares_divider: true)
+  } else {
+    @run_ticks<n>(spares_divider: false)
+  }
+}
+
+inline fn Ring.run_ticks<n>(edit self, spares_divider: Bool) {
+  require @magnets.size == n
+
+  speed_kept = @speed_kept
+  var magnet_x = [zeros; n], magnet_y = [zeros; n]
+  for m in 0..n {
+    magnet_x[m] = [@magnets[m].x; row_size]
+    magnet_y[m] = [@magnets[m].y; row_size]
+  }
+
+  for tick in @head..@head + burst_steps {
+    (measured, weighed, moved) = (row_at(tick), row_at(tick - weigh_lag), row_at(tick - move_lag))
+    var nearest = zeros, pull_x = zeros, pull_y = zeros
+    var x = copy @rows[measured].x, y = copy @rows[measured].y
+
+    if spares_divider { @rows[row_at(tick - estimate_lag)].estimate() }
+
+    // Mixing the stages spreads the divisions out, which keeps the divider busy.
+    for m in 0..n {
+      if spares_divider and m == 0 {
+        @rows[weighed].weigh_first()
+      } else {
+        @rows[weighed].pulls[m].weigh()
+      }
+
+      distance = @rows[measured].pulls[m].measure(magnet_x[m], magnet_y[m], x, y)
+      for k in 0..row_size {
+        nearest[k] = if m == 0 or distance[k] < nearest[k] { distance[k] } else { nearest[k] }
+      }
+
+      @rows[moved].pulls[m].add_to(edit pull_x, edit pull_y)
+    }
+
+    @rows[measured].freeze_settled(nearest)
+    @rows[moved].move(pull_x, pull_y, speed_kept)
+  }
+}
+
+fn row_at(position: Int) -> RowIndex { position & (row_count - 1) }
+
+// Returns the squared distances.
+inline fn Pull.measure(
+  edit self,
+  magnet_x: Floats,
+  magnet_y: Floats,
+  x: Floats,
+  y: Floats,
+) -> Floats {
+  var dx = zeros, dy = zeros, distance = zeros, reach_squared = zeros
+  for k in 0..row_size {
+    dx[k] = magnet_x[k] - x[k]
+    dy[k] = magnet_y[k] - y[k]
+    distance[k] = dx[k].mul_add(dx[k], dy[k] * dy[k])
+    reach = distance[k] + desk.height_squared
+    reach_squared[k] = reach * reach
+  }
+
+  (@dx, @dy, @reach_squared) = (dx, dy, reach_squared)
+  distance
+}
+
+// These two stages weigh the first magnet without the divider.
+inline fn Row.estimate(edit self) {
+  for k in 0..row_size {
+    @rough_inverse[k] = weights.rough_inverse(@pulls[0].reach_squared[k])
+  }
+}
+
+inline fn Row.weigh_first(edit self) {
+  edit first = @pulls[0]
+  for k in 0..row_size {
+    first.weight[k] = weights.from_rough_inverse(@rough_inverse[k], first.reach_squared[k])
+  }
+}
+
+inline fn Pull.weigh(edit self) {
+  for k in 0..row_size { @weight[k] = desk.magnet_kick / @reach_squared[k] }
+}
+
+inline fn Pull.add_to(self, edit pull_x: Floats, edit pull_y: Floats) {
+  for k in 0..row_size {
+    pull_x[k] = @dx[k].mul_add(@weight[k], pull_x[k])
+    pull_y[k] = @dy[k].mul_add(@weight[k], pull_y[k])
+  }
+}
+
+inline fn Row.freeze_settled(edit self, nearest: Floats) {
+  for k in 0..row_size {
+    is_slow = @vx[k].mul_add(@vx[k], @vy[k] * @vy[k]) < desk.slow_squared
+    @time_step[k] = if is_slow & (nearest[k] < desk.close_squared) { 0.0 } else { @time_step[k] }
+    @steps[k] = count_step(@steps[k], @time_step[k])
+  }
+}
+
+// Adds 1 unless the lane is frozen. The product is so near to 1 that the sum rounds to a whole
+// number.
+inline fn count_step(steps: F32, time_step: F32) -> F32 {
+  time_step.mul_add(1.0 / desk.time_step, steps)
+}
+
+inline fn Row.move(edit self, pull_x: Floats, pull_y: Floats, speed_kept: F32) {
+  for k in 0..row_size {
+    @vx[k] = @x[k].mul_add(desk.gravity_kick, @vx[k].mul_add(speed_kept, pull_x[k]))
+    @vy[k] = @y[k].mul_add(desk.gravity_kick, @vy[k].mul_add(speed_kept, pull_y[k]))
+    @x[k] = @vx[k].mul_add(@time_step[k], @x[k])
+    @y[k] = @vy[k].mul_add(@time_step[k], @y[k])
+  }
+}

@@ -1,0 +1,24 @@
+// pipeline.tests compares the ring's swings with the plain version's.
+
+test "a burst keeps a bob that was in range within what weights.stet needs" {
+  // Each step is as bad as it could be: no friction, and every force the same way.
+  strongest_pull = 0.11 * F64(desk.max_magnets)
+  var distance = 1e6, speed = 1e6
+  for _ in 0..2 * burst_steps {
+    speed += distance * F64(-desk.gravity_kick) + strongest_pull
+    distance += speed * F64(desk.time_step)
+  }
+
+  expect not is_in_range(1.001e6, 0.0) and not is_in_range(0.0, 0.0, 0.0, 1.001e6)
+  expect (distance + 1e6).powi(4) < F64(weights.max_reach_squared)
+}
+
+test "a float counts every step that a swing can take in the ring" {
+  var steps = F32(0), wrong = 0
+  for count in 1..2 * Int(max_counted_steps) {
+    steps = count_step(steps, desk.time_step)
+    wrong += Int(steps != F32(count) or count_step(steps, 0.0) != steps)
+  }
+
+  expect wrong == 0
+}
