@@ -57,6 +57,15 @@ test "any number of swings, over any magnets, end as they do alone" (
   expect_plain_outcomes(toy, scattered(edit rng, count, 2.0))
 }
 
+test "magnets that are level in pairs make no difference, wherever else they are" {
+  count = each(1..=desk.max_magnets)
+  var rng = random.new(count)
+  var magnets = scattered(edit rng, count, 1.2)
+  for m in 1..count { magnets[m].y = magnets[count - m].y }
+  toy = Desk { magnets, friction: 0.5, max_steps: 400 }
+  expect_plain_outcomes(toy, padded(toy, scattered(edit rng, 40, 2.0)))
+}
+
 test "with little friction, where the last bit picks the winner, they still match" {
   var rng = random.new(1)
   toy = Desk { magnets: desk.ring(each(3, 4, 5)), friction: 0.05, max_steps: 2000 }

@@ -61,6 +61,7 @@ pub type Ring {
   speed_kept: F32,
   step_limit: F32,
   width: VectorWidth,
+  has_level_twins: Bool,
 }
 
 // A swing that's ready for a lane. Like every magnet, it has to be in range.
@@ -75,6 +76,7 @@ pub fn Ring.new(toy: Desk, width: VectorWidth) -> Ring {
     speed_kept: toy.speed_kept(),
     step_limit: F32(min(toy.max_steps, max_counted_steps)),
     width,
+    has_level_twins: has_level_twins(toy.magnets),
   }
 }
 
@@ -140,18 +142,31 @@ inline fn Row.replace(
   }
 }
 
-// There's a copy of this for each number of magnets.
+// Whether each magnet after the first is level with its twin, counting from the other end. That's
+// so in most circles of magnets, and twins can then share their arithmetic on y.
+fn has_level_twins(magnets: desk.Magnets) -> Bool {
+  for m in 1..magnets.size {
+    if magnets[m].y.bits() != magnets[magnets.size - m].y.bits() { return false }
+  }
+
+  true
+}
+
+// There's a copy of the loop for each number of magnets and each choice below.
 simd fn Ring.run_burst<n>(edit self) {
+  if n < 3 { return @run_ticks<n>(spares_divider: false, shares_y: false) }
+
   // The divider is only the bottleneck with wide vectors and several magnets. Otherwise it's
   // quicker to use it than to spare it.
-  if n >= 4 and @width is :bytes64 {
-    @run_ticks<n>(spares_divider: true)
-  } else {
-    @run_ticks<n>(spares_divider: false)
+  match (@width is :bytes64, @has_level_twins) {
+    (true, true) => @run_ticks<n>(spares_divider: true, shares_y: true)
+    (true, false) => @run_ticks<n>(spares_divider: true, shares_y: false)
+    (false, true) => @run_ticks<n>(spares_divider: false, shares_y: true)
+    (false, false) => @run_ticks<n>(spares_divider: false, shares_y: false)
   }
 }
 
-inline fn Ring.run_ticks<n>(edit self, spares_divider: Bool) {
+inline fn Ring.run_ticks<n>(edit self, spares_divider: Bool, shares_y: Bool) {
   require @magnets.size == n
 
   speed_kept = @speed_kept
@@ -176,7 +191,9 @@ inline fn Ring.run_ticks<n>(edit self, spares_divider: Bool) {
         @rows[weighed].pulls[m].weigh()
       }
 
-      distance = @rows[measured].pulls[m].measure(magnet_x[m], magnet_y[m], x, y)
+      // Given the same y twice, the compiler does that arithmetic once.
+      level = if shares_y and m > n / 2 { n - m } else { m }
+      distance = @rows[measured].pulls[m].measure(magnet_x[m], magnet_y[level], x, y)
       for k in 0..row_size {
         nearest[k] = if m == 0 or distance[k] < nearest[k] { distance[k] } else { nearest[k] }
       }

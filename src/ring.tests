@@ -22,3 +22,11 @@ test "a float counts every step that a swing can take in the ring" {
 
   expect wrong == 0
 }
+
+test "twins share their y only if it's exactly the same" {
+  for count in [3, 5, 7] { expect has_level_twins(desk.ring(count)) }
+  var magnets = desk.ring(5)
+  m = each(1..5)
+  magnets[m].y = magnets[m].y.nextafter(9.0)
+  expect not has_level_twins(magnets)
+}
