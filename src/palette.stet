@@ -55,7 +55,7 @@ pub fn winner_of(an_ink: u8) -> MagnetIndex? {
 
 // How many of these pixels a magnet won.
 pub simd fn count_won(inks: [u8], magnet: MagnetIndex) -> Int {
-  tested claim result == inks.count(an_ink => winner_of(an_ink) == magnet)
+  claim result == inks.count(an_ink => winner_of(an_ink) == magnet)
 
   (brightest, darkest) = (u8(1 + magnet * shades), u8((magnet + 1) * shades))
   inks.count(an_ink => (brightest <= an_ink) & (an_ink <= darkest))
