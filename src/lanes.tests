@@ -1,6 +1,6 @@
 import random
 import ./plain
-import ./samples { scattered, usual }
+import ./samples { plain_outcomes, scattered, usual }
 
 fn swing_all(toy: Desk, starts: [Point]) -> List<Outcome> {
   swings = List.filled_by(starts.size, i => Swing.released(i, starts[i], toy.max_steps))
@@ -10,7 +10,7 @@ fn swing_all(toy: Desk, starts: [Point]) -> List<Outcome> {
 }
 
 fn expect_plain_outcomes(toy: Desk, starts: [Point]) {
-  expect swing_all(toy, starts) == plain.swing_all(toy, starts)
+  expect swing_all(toy, starts) == plain_outcomes(toy, starts)
 }
 
 test "any number of swings, over any magnets, end as they do alone" (

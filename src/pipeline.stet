@@ -1,13 +1,14 @@
-// Passes swings through the ring, and has lanes.stet finish those that the ring can't.
+// Passes swings through the carousel, and has lanes.stet finish those that the carousel can't.
 import chip { VectorWidth }
 import ./desk { Desk, MagnetIndex, Magnets, Outcome, Point }
 import ./lanes { Swing }
-import ./ring { Ending, Ring, Start, is_in_range }
+import ./carousel { Ending, Carousel, Start, is_in_range }
 
-// Swings are made and reported this many at a time, which keeps that work out of the ring's way.
+// Swings are made and reported this many at a time, which keeps that work out of the carousel's
+// way.
 const queue_size = 128
 
-// Swings that the ring can't take are finished once there are this many, to save memory.
+// Swings that the carousel can't take are finished once there are this many, to save memory.
 const max_leftovers = 2048
 
 // Releases `count` bobs, each at the next start. Reports how each ended, by its number, in any
@@ -19,11 +20,11 @@ pub simd fn follow(
   next_start: fn() -> Point,
   report: fn(Size, Outcome),
 ) {
-  var bobs = Ring(toy, width), rows_emptied = 0, released: Size = 0
+  var bobs = Carousel(toy, width), rows_emptied = 0, released: Size = 0
   var waiting = List<Start>(), endings = List<Ending>(), leftovers = List<Swing>()
   magnets_in_range = toy.magnets.all(magnet => is_in_range(magnet.x, magnet.y))
-  while rows_emptied < ring.row_count {
-    while waiting.size < ring.row_size and released < count {
+  while rows_emptied < carousel.row_count {
+    while waiting.size < carousel.row_size and released < count {
       for index in released..min(released + queue_size, count) {
         start = next_start()
         if magnets_in_range and is_in_range(start.x, start.y) {
@@ -40,7 +41,7 @@ pub simd fn follow(
       }
     }
 
-    // A ring takes as long half empty as full, so the last swings are left to fewer lanes.
+    // A carousel takes as long half empty as full, so the last swings are left to fewer lanes.
     is_draining = waiting.is_empty()
     rows_emptied += Int(is_draining)
     bobs.advance(edit waiting, edit endings)

@@ -1,12 +1,12 @@
 import random
 import ./plain
-import ./ring { burst_steps, row_count, row_size }
-import ./samples { scattered, usual }
+import ./carousel { burst_steps, row_count, row_size }
+import ./samples { plain_outcomes, scattered, usual }
 
 const lane_count = row_count * row_size
 
-// The ring hands its swings to lanes.stet when it has none left to release. This adds enough that
-// settle at once for it to finish all of `starts` itself, if they fit in its lanes.
+// The carousel hands its swings to lanes.stet when it has none left to release. This adds enough
+// that settle at once for it to finish all of `starts` itself, if they fit in its lanes.
 fn padded(toy: Desk, starts: [Point]) -> List<Point> {
   bursts = Int(toy.max_steps) / burst_steps + 3
   copy starts + List.filled(bursts * lane_count, toy.magnets[0])
@@ -39,7 +39,7 @@ fn outcomes_of(toy: Desk, starts: [Point]) -> List<Outcome> {
 }
 
 fn expect_plain_outcomes(toy: Desk, starts: [Point]) {
-  expect outcomes_of(toy, starts) == plain.swing_all(toy, starts)
+  expect outcomes_of(toy, starts) == plain_outcomes(toy, starts)
 }
 
 test "any number of swings, over any magnets, end as they do alone" (
@@ -89,7 +89,7 @@ test "a swing's neighbors and its lane make no difference" {
   expect alone is :settled(_, _) and places.all(place => outcomes[place] == alone)
 }
 
-test "every step limit cuts off the same swings, in the ring or after it" {
+test "every step limit cuts off the same swings, in the carousel or after it" {
   starts = List.filled_by(24, i => Point { x: 0.09 + 0.002 * F32(i), y: 1.0 + 0.005 * F32(i) })
   for max_steps in 0..4 * burst_steps {
     toy = Desk { ..usual, max_steps: u32(max_steps) }

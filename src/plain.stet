@@ -74,10 +74,6 @@ pub fn swing(toy: Desk, start: Point) -> Outcome {
   }
 }
 
-pub fn swing_all(toy: Desk, starts: [Point]) -> List<Outcome> {
-  starts.map(start => swing(toy, start))
-}
-
 // The terms of the claims. They have their own numbers, so that a slip in a constant shows.
 
 spec fn bob_after(toy: Desk, start: Point, steps: Int) -> Bob {

@@ -1,6 +1,7 @@
-// Desks and release points for the tests.
+// Desks, release points and the right answers, for the tests.
 import random
-import ./desk { Desk, Point }
+import ./desk { Desk, Outcome, Point }
+import ./plain
 
 pub const usual = Desk { magnets: desk.ring(3), friction: 0.2, max_steps: 2000 }
 
@@ -14,4 +15,8 @@ pub fn scattered(edit rng: random.Rng, count: Size, reach: F64) -> List<Point> {
   }
 
   points
+}
+
+pub fn plain_outcomes(toy: Desk, starts: [Point]) -> List<Outcome> {
+  starts.map(start => plain.swing(toy, start))
 }

@@ -1,4 +1,4 @@
-// pipeline.tests compares the ring's swings with the plain version's.
+// pipeline.tests compares the carousel's swings with the plain version's.
 
 test "a burst keeps a bob that was in range within what weights.stet needs" {
   // Each step is as bad as it could be: no friction, and every force the same way.
@@ -13,7 +13,7 @@ test "a burst keeps a bob that was in range within what weights.stet needs" {
   expect (distance + 1e6).powi(4) < F64(weights.max_reach_squared)
 }
 
-test "a float counts every step that a swing can take in the ring" {
+test "a float counts every step that a swing can take in the carousel" {
   var steps = F32(0), wrong = 0
   for count in 1..2 * Int(max_counted_steps) {
     steps = count_step(steps, desk.time_step)

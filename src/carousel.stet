@@ -1,4 +1,4 @@
-// Follows 128 swings at once, in a ring of SIMD rows. Each lane does plain.stet's arithmetic in
+// Follows 128 swings at once, in a carousel of SIMD rows. Each lane does plain.stet's arithmetic in
 // plain.stet's order, so make any change to it there first.
 //
 // A step is one long chain of operations, and a processor can't look far enough ahead to overlap
@@ -21,7 +21,7 @@ const move_lag = 5
 // rows take turns, and each has taken this many steps since its last turn.
 pub const burst_steps = 17
 
-// A float counts exactly to 16 times this. A swing that goes on longer leaves the ring.
+// A float counts exactly to 16 times this. A swing that goes on longer leaves the carousel.
 const max_counted_steps: u32 = 1 << 20
 
 type Floats = [F32; row_size]
@@ -53,7 +53,7 @@ data Row {
   swing_in: [Size?; row_size] = [none; row_size],
 }
 
-pub type Ring {
+pub type Carousel {
   rows: [Row; row_count] = [Row {}; row_count],
   head: RowIndex = 0,                  // the next row for the first stage
   next_to_end: u16 = u16.max_value(),  // a bit for each lane to refill in the row after that
@@ -67,11 +67,11 @@ pub type Ring {
 // A swing that's ready for a lane. Like every magnet, it has to be in range.
 pub data Start { index: Size, x: F32, y: F32 }
 
-// A lane's numbers, when its swing was taken out of the ring.
+// A lane's numbers, when its swing was taken out of the carousel.
 pub data Ending { index: Size, x: F32, y: F32, vx: F32, vy: F32, time_step: F32, steps: F32 }
 
-pub fn Ring.new(toy: Desk, width: VectorWidth) -> Ring {
-  Ring {
+pub fn Carousel.new(toy: Desk, width: VectorWidth) -> Carousel {
+  Carousel {
     magnets: toy.magnets,
     speed_kept: toy.speed_kept(),
     step_limit: F32(min(toy.max_steps, max_counted_steps)),
@@ -81,8 +81,8 @@ pub fn Ring.new(toy: Desk, width: VectorWidth) -> Ring {
 }
 
 // Gives one row new swings in place of those that have ended, and runs a burst of ticks. If none
-// are waiting, it takes out all that row's swings, so row_count such calls empty the ring.
-pub inline fn Ring.advance(edit self, edit waiting: List<Start>, edit endings: List<Ending>) {
+// are waiting, it takes out all that row's swings, so row_count such calls empty the carousel.
+pub inline fn Carousel.advance(edit self, edit waiting: List<Start>, edit endings: List<Ending>) {
   // This row is between two steps, and the first stage doesn't need it for another tick.
   lane_bits = if waiting.is_empty() { u16.max_value() } else { @next_to_end }
   @rows[row_at(@head + 1)].replace(lane_bits, edit waiting, edit endings)
@@ -103,7 +103,7 @@ pub inline fn Ring.advance(edit self, edit waiting: List<Start>, edit endings: L
   @head = row_at(@head + burst_steps)
 }
 
-// The ring only takes magnets and bobs whose numbers are below a million, and looks again after
+// The carousel only takes magnets and bobs whose numbers are below a million, and looks again after
 // each burst. By then they can't be 10 times as large, so every reach_squared is in the range that
 // weights.stet needs. Every speed is finite too, so a time step of 0 does freeze a bob.
 pub inline fn is_in_range(x: F32, y: F32, vx: F32 = 0.0, vy: F32 = 0.0) -> Bool {
@@ -143,7 +143,7 @@ inline fn Row.replace(
 }
 
 // Whether each magnet after the first is level with its twin, counting from the other end. That's
-// so in most circles of magnets, and twins can then share their arithmetic on y.
+// so in most rings of magnets, and twins can then share their arithmetic on y.
 fn has_level_twins(magnets: desk.Magnets) -> Bool {
   for m in 1..magnets.size {
     if magnets[m].y.bits() != magnets[magnets.size - m].y.bits() { return false }
@@ -153,7 +153,7 @@ fn has_level_twins(magnets: desk.Magnets) -> Bool {
 }
 
 // There's a copy of the loop for each number of magnets and each choice below.
-simd fn Ring.run_burst<n>(edit self) {
+simd fn Carousel.run_burst<n>(edit self) {
   if n < 3 { return @run_ticks<n>(spares_divider: false, shares_y: false) }
 
   // The divider is only the bottleneck with wide vectors and several magnets. Otherwise it's
@@ -166,7 +166,7 @@ simd fn Ring.run_burst<n>(edit self) {
   }
 }
 
-inline fn Ring.run_ticks<n>(edit self, spares_divider: Bool, shares_y: Bool) {
+inline fn Carousel.run_ticks<n>(edit self, spares_divider: Bool, shares_y: Bool) {
   require @magnets.size == n
 
   speed_kept = @speed_kept
