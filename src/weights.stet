@@ -8,6 +8,13 @@ import ./desk
 pub const min_reach_squared: F32 = 0.01
 pub const max_reach_squared: F32 = 1e30
 
+tested claim every reach_squared: F32 {
+  if min_reach_squared <= reach_squared <= max_reach_squared {
+    from_rough_inverse(rough_inverse(reach_squared), reach_squared)
+      == desk.magnet_kick / reach_squared
+  }
+}
+
 // Returns 1 / reach_squared, to about 13 bits.
 pub inline fn rough_inverse(reach_squared: F32) -> F32 {
   // A float's bits are close to its logarithm, so negating them gives a guess that's within 6%.
