@@ -4,7 +4,6 @@
 // A step is one long chain of operations, and a processor can't look far enough ahead to overlap
 // many such chains. So a step is cut into stages, and each tick does every stage to a different
 // row. No work in a tick then waits for another stage's.
-import chip { VectorWidth }
 import masks
 import ./desk { Desk }
 import ./weights
@@ -60,7 +59,6 @@ pub type Carousel {
   magnets: read desk.Magnets,
   speed_kept: F32,
   step_limit: F32,
-  width: VectorWidth,
   has_level_twins: Bool,
 }
 
@@ -70,12 +68,11 @@ pub data Start { index: Size, x: F32, y: F32 }
 // A lane's numbers, when its swing was taken out of the carousel.
 pub data Ending { index: Size, x: F32, y: F32, vx: F32, vy: F32, time_step: F32, steps: F32 }
 
-pub fn Carousel.new(toy: Desk, width: VectorWidth) -> Carousel {
+pub fn Carousel.new(toy: Desk) -> Carousel {
   Carousel {
     magnets: toy.magnets,
     speed_kept: toy.speed_kept(),
     step_limit: F32(min(toy.max_steps, max_counted_steps)),
-    width,
     has_level_twins: has_level_twins(toy.magnets),
   }
 }
@@ -152,23 +149,15 @@ fn has_level_twins(magnets: desk.Magnets) -> Bool {
   true
 }
 
-// There's a copy of the loop for each number of magnets and each choice below.
+// There's a copy of the loop for each number of magnets, with twins and without.
 simd fn Carousel.run_burst<n>(edit self) {
-  if n < 3 { return @run_ticks<n>(spares_divider: false, shares_y: false) }
-
-  // The divider is only the bottleneck with wide vectors and several magnets. Otherwise it's
-  // quicker to use it than to spare it.
-  match (@width is :bytes64, @has_level_twins) {
-    (true, true) => @run_ticks<n>(spares_divider: true, shares_y: true)
-    (true, false) => @run_ticks<n>(spares_divider: true, shares_y: false)
-    (false, true) => @run_ticks<n>(spares_divider: false, shares_y: true)
-    (false, false) => @run_ticks<n>(spares_divider: false, shares_y: false)
-  }
+  if @has_level_twins { @run_ticks<n>(shares_y: true) } else { @run_ticks<n>(shares_y: false) }
 }
 
-inline fn Carousel.run_ticks<n>(edit self, spares_divider: Bool, shares_y: Bool) {
+inline fn Carousel.run_ticks<n>(edit self, shares_y: Bool) {
   require @magnets.size == n
 
+  spares_divider = n >= 3  // With fewer magnets, it isn't the bottleneck.
   speed_kept = @speed_kept
   var magnet_x = [zeros; n], magnet_y = [zeros; n]
   for m in 0..n {

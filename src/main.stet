@@ -1,5 +1,4 @@
 // Reads the command line, and saves the poster.
-import chip
 import cli
 import io
 import ./desk { Desk, Point }
@@ -33,7 +32,7 @@ fn Options.poster(self) -> Poster {
   Poster {
     toy: Desk { magnets, friction: @friction, max_steps: @steps },
     view: View { width: @width, height: @height, center: @center, zoom: @zoom },
-    method: if @plain { :one_at_a_time } else { :side_by_side(Chip.vector_width()) },
+    method: if @plain { :one_at_a_time } else { :side_by_side },
   }
 }
 

@@ -1,5 +1,4 @@
 // Passes swings through the carousel, and has lanes.stet finish those that the carousel can't.
-import chip { VectorWidth }
 import ./desk { Desk, MagnetIndex, Magnets, Outcome, Point }
 import ./lanes { Swing }
 import ./carousel { Ending, Carousel, Start, is_in_range }
@@ -13,14 +12,8 @@ const max_leftovers = 2048
 
 // Releases `count` bobs, each at the next start. Reports how each ended, by its number, in any
 // order.
-pub simd fn follow(
-  toy: Desk,
-  width: VectorWidth,
-  count: Size,
-  next_start: fn() -> Point,
-  report: fn(Size, Outcome),
-) {
-  var bobs = Carousel(toy, width), rows_emptied = 0, released: Size = 0
+pub simd fn follow(toy: Desk, count: Size, next_start: fn() -> Point, report: fn(Size, Outcome)) {
+  var bobs = Carousel(toy), rows_emptied = 0, released: Size = 0
   var waiting = List<Start>(), endings = List<Ending>(), leftovers = List<Swing>()
   magnets_in_range = toy.magnets.all(magnet => is_in_range(magnet.x, magnet.y))
   while rows_emptied < carousel.row_count {

@@ -12,11 +12,10 @@ fn padded(toy: Desk, starts: [Point]) -> List<Point> {
   copy starts + List.filled(bursts * lane_count, toy.magnets[0])
 }
 
-fn swing_all(toy: Desk, starts: [Point], width: VectorWidth) -> List<Outcome> {
+fn swing_all(toy: Desk, starts: [Point]) -> List<Outcome> {
   var outcomes = List<Outcome?>.filled(starts.size, none), released = 0
   follow(
     toy,
-    width,
     starts.size,
     () => {
       released += 1
@@ -31,15 +30,8 @@ fn swing_all(toy: Desk, starts: [Point], width: VectorWidth) -> List<Outcome> {
   outcomes.map(outcome => outcome else panic("every swing is reported"))
 }
 
-// Each width of vector has its own code, and they have to agree.
-fn outcomes_of(toy: Desk, starts: [Point]) -> List<Outcome> {
-  outcomes = swing_all(toy, starts, :bytes64)
-  expect swing_all(toy, starts, :bytes32) == outcomes
-  outcomes
-}
-
 fn expect_plain_outcomes(toy: Desk, starts: [Point]) {
-  expect outcomes_of(toy, starts) == plain_outcomes(toy, starts)
+  expect swing_all(toy, starts) == plain_outcomes(toy, starts)
 }
 
 test "any number of swings, over any magnets, end as they do alone" (
@@ -85,7 +77,7 @@ test "a swing's neighbors and its lane make no difference" {
   places = [0, row_size - 1, row_size, lane_count - 1, lane_count + 2, starts.size - 1]
   for place in places { starts[place] = start }
   alone = plain.swing(toy, start)
-  outcomes = outcomes_of(toy, starts)
+  outcomes = swing_all(toy, starts)
   expect alone is :settled(_, _) and places.all(place => outcomes[place] == alone)
 }
 
@@ -105,25 +97,25 @@ test "the largest step limit doesn't overflow" {
 
 test "a tie goes to the first magnet" {
   toy = Desk { ..usual, magnets: [Point { x: -0.05, y: 0.0 }, Point { x: 0.05, y: 0.0 }] }
-  expect outcomes_of(toy, [Point { x: 0.0, y: 0.0 }]) == [:settled(0, 0)]
+  expect swing_all(toy, [Point { x: 0.0, y: 0.0 }]) == [:settled(0, 0)]
 }
 
 test "a frozen bob doesn't drift to another magnet" {
   // It's released nearer to the first, and the other two pull it away.
   magnets = [0.0, 0.15, 0.2].map(x => Point { x: F32(x), y: 0.0 })
-  expect outcomes_of(Desk { ..usual, magnets }, [Point { x: 0.07, y: 0.0 }]) == [:settled(0, 0)]
+  expect swing_all(Desk { ..usual, magnets }, [Point { x: 0.07, y: 0.0 }]) == [:settled(0, 0)]
 }
 
 test "a bob settles over one magnet though its distance to another overflows" {
   magnets: desk.Magnets = [Point { x: 3e38, y: 0.0 }, Point { x: -3e38, y: 0.0 }]
-  expect outcomes_of(Desk { ..usual, magnets }, magnets) == [:settled(0, 0), :settled(1, 0)]
+  expect swing_all(Desk { ..usual, magnets }, magnets) == [:settled(0, 0), :settled(1, 0)]
 }
 
 test "bobs that start out of range, or near its edge, end as they do alone" {
   // The friction brings them back in time.
   toy = Desk { magnets: desk.ring(4), friction: 1.4, max_steps: 4000 }
   starts = [9.9e5, 1e6, 1e8, 1e10, 1e19, 1e30].map(far => Point { x: F32(far), y: 0.5 })
-  expect outcomes_of(toy, starts).all(outcome => outcome is :settled(_, _))
+  expect swing_all(toy, starts).all(outcome => outcome is :settled(_, _))
   expect_plain_outcomes(toy, padded(toy, starts))
 }
 

@@ -1,5 +1,4 @@
 // Turns a desk and a view of it into a PNG, and a legend of who won.
-import chip { VectorWidth }
 import parallel
 import ./desk { Desk }
 import ./palette
@@ -17,7 +16,7 @@ const job_share = 8
 const min_job_size = 1024
 const max_job_size = 32768
 
-pub type Method = side_by_side(VectorWidth) | one_at_a_time
+pub type Method = side_by_side | one_at_a_time
 pub data Poster { toy: Desk, view: View, method: Method }
 
 data Job { first: Int, size: Size }
@@ -74,7 +73,7 @@ fn Poster.run(self, job: Job, edit stretch: png.Stretch) -> Tally {
 // Fills `inks` with the pixels from `first` on.
 fn Poster.paint(self, first: Int, edit inks: [u8]) {
   match @method {
-    :side_by_side(width) => paint_side_by_side(@toy, @view, first, edit inks, width)
+    :side_by_side => paint_side_by_side(@toy, @view, first, edit inks)
     :one_at_a_time => paint_plainly(@toy, @view, first, edit inks)
   }
 }
@@ -87,14 +86,13 @@ fn paint_plainly(toy: Desk, view: View, first: Int, edit inks: [u8]) {
   }
 }
 
-fn paint_side_by_side(toy: Desk, view: View, first: Int, edit inks: [u8], width: VectorWidth) {
+fn paint_side_by_side(toy: Desk, view: View, first: Int, edit inks: [u8]) {
   require 0 <= first < view.pixel_count(), inks.size <= view.pixel_count() - first
   tested claim same as paint_plainly
 
   var scan = view.scan_from(first)
   pipeline.follow(
     toy,
-    width,
     inks.size,
     () => scan.next(),
     (i, outcome) => { inks[i] = palette.ink(outcome, toy.friction) },

@@ -29,7 +29,7 @@ test "pixels keep their places across several jobs" {
   frame = View { width: 75, height: 60, center: Point { x: 0.0, y: 0.0 }, zoom: 2.5 }
   expect jobs_of(0, frame.pixel_count(), frame.width).size > 2
   var file = List<u8>()
-  _ = Poster { toy, view: frame, method: :side_by_side(:bytes64) }.draw(bytes => file.extend(bytes))
+  _ = Poster { toy, view: frame, method: :side_by_side }.draw(bytes => file.extend(bytes))
   for pixel, color in read_png(file).pixels {
     expect color == palette.colors[palette.ink(plain.swing(toy, frame.release_point(pixel)), 0.2)]
   }
