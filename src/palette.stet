@@ -37,8 +37,8 @@ fn faded(hue: Hue, shade: Int) -> [u8; 3] {
 }
 
 pub fn ink(outcome: Outcome, friction: Friction) -> u8 {
-  // The winner, or that there was none, can be read back from the ink.
-  claim winner_of(result) == if outcome is :settled(magnet, _) { some(magnet) } else { none }
+  claim if outcome is :settled(magnet, _) { is_shade_of(result, magnet) } else { result == 0 }
+  claim never panics
 
   :settled(magnet, steps) = outcome else return 0
 
@@ -49,14 +49,22 @@ pub fn ink(outcome: Outcome, friction: Friction) -> u8 {
   u8(1 + magnet * shades + shade)
 }
 
-pub fn winner_of(an_ink: u8) -> MagnetIndex? {
-  if an_ink == 0 { none } else { MagnetIndex.of((Int(an_ink) - 1) / shades) }
-}
-
 // How many of these pixels a magnet won.
 pub simd fn count_won(inks: [u8], magnet: MagnetIndex) -> Int {
-  claim result == inks.count(an_ink => winner_of(an_ink) == magnet)
+  claim result == inks.count(an_ink => is_shade_of(an_ink, magnet))
 
   (brightest, darkest) = (u8(1 + magnet * shades), u8((magnet + 1) * shades))
   inks.count(an_ink => (brightest <= an_ink) & (an_ink <= darkest))
+}
+
+// It has its own numbers, so that a slip in the code's shows.
+spec fn is_shade_of(an_ink: u8, magnet: Int) -> Bool { 31 * magnet < an_ink <= 31 * (magnet + 1) }
+
+// Two swings look the same on a poster only if one magnet won both, or neither settled.
+pub proof fn color_tells_the_winner(a: Outcome, b: Outcome, friction: Friction) {
+  claim if colors[ink(a, friction)] == colors[ink(b, friction)] { winner(a) == winner(b) }
+}
+
+spec fn winner(outcome: Outcome) -> MagnetIndex? {
+  if outcome is :settled(magnet, _) { magnet } else { none }
 }

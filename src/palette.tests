@@ -26,7 +26,7 @@ test "the longest swing is dark, but not black" {
 test "each ink is counted for its own magnet, and no other" {
   for an_ink in 0..=255 {
     for magnet in 0..desk.max_magnets {
-      expect count_won([u8(an_ink)], magnet) == Int(winner_of(u8(an_ink)) == magnet)
+      expect count_won([u8(an_ink)], magnet) == Int((an_ink - 1).floor_div(31) == magnet)
     }
   }
 }
