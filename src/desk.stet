@@ -27,6 +27,9 @@ pub data Desk { magnets: Magnets, friction: Friction, max_steps: u32 }
 
 pub type Outcome = settled(magnet: MagnetIndex, steps: u32) | unsettled
 
+// How the swing with this number ended.
+pub data Report { index: Size, outcome: Outcome }
+
 pub Point is Shown {
   fn text(self) -> Text { "{@x},{@y}" }
 }

@@ -1,7 +1,9 @@
 // Finishes the swings that pipeline.stet leaves over, side by side, one in each SIMD lane. Each
 // lane does plain.stet's arithmetic in plain.stet's order, so make any change to it there first.
 import masks
-import ./desk { Desk, MagnetIndex, Magnets, Outcome, Point }
+import ./desk { Desk, MagnetIndex, Magnets, Outcome, Point, Report }
+import ./model
+import ./plain { Bob }
 
 // A step is one long chain of operations, so this is several vectors, whose chains can overlap.
 const lane_count = 32
@@ -26,29 +28,51 @@ pub fn Swing.released(index: Size, start: Point, max_steps: u32) -> Swing {
   Swing { index, x: start.x, y: start.y, vx: 0.0, vy: 0.0, steps_left: max_steps }
 }
 
-// Follows each swing to its end, and reports them in any order.
-pub fn finish_all(toy: Desk, swings: [Swing], report: fn(Size, Outcome)) {
+// The report that this swing has to end in.
+pub spec fn Swing.due(self, toy: Desk) -> Report {
+  bob = Bob { x: @x, y: @y, vx: @vx, vy: @vy }
+  Report { index: @index, outcome: model.fate(toy, bob, toy.max_steps - @steps_left) }
+}
+
+// Follows each swing to its end.
+pub fn finish_all(toy: Desk, swings: [Swing]) -> List<Report> {
+  claim result == swings.map(swing => swing.due(toy))
+
+  var reports = swings.map(swing => Report { index: swing.index, outcome: :unsettled })
   var lanes = Lanes {}  // With no steps left, a lane that never gets a swing stays frozen.
   var swing_in: [Size?; lane_count] = [none; lane_count], loaded: Size = 0, finished: Size = 0
   var frozen = u32.max_value()
   loop {
+    invariant lanes.keeps_track(toy, swings, swing_in, reports, loaded)
+    invariant finished + swing_in.count(held => held is not none) == loaded
+    invariant every k in 0..lane_count {
+      if has_bit32(frozen, k) { lanes.is_frozen(k, toy) }
+    }
+
     // Each frozen lane hands in its result, and takes the next swing if there is one.
     while frozen != 0 {
+      invariant lanes.keeps_track(toy, swings, swing_in, reports, loaded)
+      invariant finished + swing_in.count(held => held is not none) == loaded
+      invariant every k in 0..lane_count {
+        if has_bit32(frozen, k) { lanes.is_frozen(k, toy) }
+      }
+
       lane = frozen.trailing_zeros()
+      proof lowest_bit(frozen)
       frozen &= frozen - 1
-      if swing_in[lane].take() is some(index) {
-        report(index, lanes.outcome(lane, toy))
+      if swing_in[lane].take() is some(at) {
+        reports[at].outcome = lanes.outcome(lane, toy)
         finished += 1
       }
 
       if loaded < swings.size {
         lanes.load(lane, swings[loaded])
-        swing_in[lane] = swings[loaded].index
+        swing_in[lane] = loaded
         loaded += 1
       }
     }
 
-    if finished == swings.size { return }
+    if finished == swings.size { return reports }
     frozen = lanes.advance(toy)
   }
 }
@@ -62,45 +86,93 @@ fn Lanes.load(edit self, lane: Lane, swing: Swing) {
 // lane is frozen once it has settled or has no steps left. It then doesn't change, so the same test
 // freezes it again at each later step.
 simd fn Lanes.advance(edit self, toy: Desk) -> u32 {
+  claim every k in 0..lane_count { @fate(k, toy) == (old self).fate(k, toy) }
+  claim every k in 0..lane_count {
+    if has_bit32(result, k) { @is_frozen(k, toy) }
+  }
+
   speed_kept = toy.speed_kept()
-  var x = @x, y = @y, vx = @vx, vy = @vy, steps_left = @steps_left
-  var moved = [u32(0); lane_count]
-  for _ in 0..burst_steps {
-    var pull_x = [F32(0); lane_count], pull_y = [F32(0); lane_count]
-    var nearest = [desk.close_squared; lane_count]
-    for magnet in toy.magnets {
-      for k in 0..lane_count {
-        dx = magnet.x - x[k]
-        dy = magnet.y - y[k]
-        distance = dx.mul_add(dx, dy * dy)
-        nearest[k] = if distance < nearest[k] { distance } else { nearest[k] }
-        reach = distance + desk.height_squared
-        weight = desk.magnet_kick / (reach * reach)
-        pull_x[k] = dx.mul_add(weight, pull_x[k])
-        pull_y[k] = dy.mul_add(weight, pull_y[k])
-      }
+  var lanes = self, moved = [u32(0); lane_count]
+  for done in 0..burst_steps {
+    invariant every k in 0..lane_count { lanes.fate(k, toy) == @fate(k, toy) }
+    invariant every k in 0..lane_count {
+      if done > 0 and moved[k] == 0 { lanes.is_frozen(k, toy) }
     }
 
-    for k in 0..lane_count {
-      is_slow = vx[k].mul_add(vx[k], vy[k] * vy[k]) < desk.slow_squared
-      is_frozen = (is_slow & (nearest[k] < desk.close_squared)) | (steps_left[k] == 0)
-      next_vx = x[k].mul_add(desk.gravity_kick, vx[k].mul_add(speed_kept, pull_x[k]))
-      next_vy = y[k].mul_add(desk.gravity_kick, vy[k].mul_add(speed_kept, pull_y[k]))
-      vx[k] = if is_frozen { vx[k] } else { next_vx }
-      vy[k] = if is_frozen { vy[k] } else { next_vy }
-      x[k] = if is_frozen { x[k] } else { next_vx.mul_add(desk.time_step, x[k]) }
-      y[k] = if is_frozen { y[k] } else { next_vy.mul_add(desk.time_step, y[k]) }
-      moved[k] = if is_frozen { 0 } else { 1 }
-      steps_left[k] -= moved[k]
-    }
+    moved = lanes.step(toy, speed_kept)
+  }
+
+  self = lanes
+  masks.bitmask_x32(k => moved[k] == 0)
+}
+
+// Returns 1 for each lane that moved, and 0 for each that's frozen.
+inline fn Lanes.step(edit self, toy: Desk, speed_kept: F32) -> [u32; lane_count] {
+  proved require identical(speed_kept, model.speed_kept(toy))
+  claim every k in 0..lane_count { @follows(old self, k, toy, result[k]) }
+
+  Pulls { pull_x, pull_y, nearest } = @pulls(toy.magnets)
+  var x = @x, y = @y, vx = @vx, vy = @vy, steps_left = @steps_left
+  var moved = [u32(0); lane_count]
+  for k in 0..lane_count {
+    spec now = Lanes { x, y, vx, vy, steps_left }
+
+    invariant every j in 0..k { now.follows(self, j, toy, moved[j]) }
+
+    is_slow = @vx[k].mul_add(@vx[k], @vy[k] * @vy[k]) < desk.slow_squared
+    is_frozen = (is_slow & (nearest[k] < desk.close_squared)) | (@steps_left[k] == 0)
+    prove is_frozen == @is_frozen(k, toy)
+    next_vx = @x[k].mul_add(desk.gravity_kick, @vx[k].mul_add(speed_kept, pull_x[k]))
+    next_vy = @y[k].mul_add(desk.gravity_kick, @vy[k].mul_add(speed_kept, pull_y[k]))
+    vx[k] = if is_frozen { @vx[k] } else { next_vx }
+    vy[k] = if is_frozen { @vy[k] } else { next_vy }
+    x[k] = if is_frozen { @x[k] } else { next_vx.mul_add(desk.time_step, @x[k]) }
+    y[k] = if is_frozen { @y[k] } else { next_vy.mul_add(desk.time_step, @y[k]) }
+    moved[k] = if is_frozen { 0 } else { 1 }
+    steps_left[k] = @steps_left[k] - moved[k]
   }
 
   self = Lanes { x, y, vx, vy, steps_left }
-  masks.bitmask_x32(k => moved[k] == 0)
+  moved
+}
+
+data Pulls { pull_x: [F32; lane_count], pull_y: [F32; lane_count], nearest: [F32; lane_count] }
+
+inline fn Lanes.pulls(self, magnets: Magnets) -> Pulls {
+  claim every k in 0..lane_count { result.are_of(self, k, magnets, magnets.size) }
+
+  var pull_x = [F32(0); lane_count], pull_y = [F32(0); lane_count]
+  var nearest = [desk.close_squared; lane_count]
+  for m, magnet in magnets {
+    invariant every k in 0..lane_count {
+      Pulls { pull_x, pull_y, nearest }.are_of(self, k, magnets, m)
+    }
+
+    for k in 0..lane_count {
+      spec now = Pulls { pull_x, pull_y, nearest }
+
+      invariant every j in 0..k { now.are_of(self, j, magnets, m + 1) }
+      invariant every j in k..lane_count { now.are_of(self, j, magnets, m) }
+
+      dx = magnet.x - @x[k]
+      dy = magnet.y - @y[k]
+      distance = dx.mul_add(dx, dy * dy)
+      nearest[k] = if distance < nearest[k] { distance } else { nearest[k] }
+      reach = distance + desk.height_squared
+      weight = desk.magnet_kick / (reach * reach)
+      pull_x[k] = dx.mul_add(weight, pull_x[k])
+      pull_y[k] = dy.mul_add(weight, pull_y[k])
+    }
+  }
+
+  Pulls { pull_x, pull_y, nearest }
 }
 
 // How a frozen lane's swing ended. The winner is found here, once, to keep it out of the hot loop.
 fn Lanes.outcome(self, lane: Lane, toy: Desk) -> Outcome {
+  proved require @is_frozen(lane, toy)
+  claim result == @fate(lane, toy)
+
   is_slow = @vx[lane].mul_add(@vx[lane], @vy[lane] * @vy[lane]) < desk.slow_squared
   if is_slow and close_magnet(toy.magnets, @x[lane], @y[lane]) is some(magnet) {
     :settled(magnet, toy.max_steps - @steps_left[lane])
@@ -111,8 +183,13 @@ fn Lanes.outcome(self, lane: Lane, toy: Desk) -> Outcome {
 
 // The nearest magnet, if it's close.
 pub fn close_magnet(magnets: Magnets, x: F32, y: F32) -> MagnetIndex? {
+  claim result == model.closest(x, y, magnets, magnets.size)
+
   var winner: MagnetIndex? = none, nearest = desk.close_squared
   for index, magnet in magnets {
+    invariant winner == model.closest(x, y, magnets, index)
+    invariant identical(nearest, model.gap_to_beat(x, y, magnets, winner))
+
     dx = magnet.x - x
     dy = magnet.y - y
     distance = dx.mul_add(dx, dy * dy)
@@ -120,4 +197,70 @@ pub fn close_magnet(magnets: Magnets, x: F32, y: F32) -> MagnetIndex? {
   }
 
   winner
+}
+
+// The terms of the claims above.
+
+spec fn Lanes.bob(self, k: Lane) -> Bob { Bob { x: @x[k], y: @y[k], vx: @vx[k], vy: @vy[k] } }
+
+spec fn Lanes.fate(self, k: Lane, toy: Desk) -> Outcome {
+  model.fate(toy, @bob(k), toy.max_steps - @steps_left[k])
+}
+
+spec fn Lanes.is_frozen(self, k: Lane, toy: Desk) -> Bool {
+  @steps_left[k] == 0
+    or (model.is_slow(@bob(k))
+      and model.closest(@x[k], @y[k], toy.magnets, toy.magnets.size) is not none)
+}
+
+// A frozen lane has stayed put, and any other has taken the plain step.
+spec fn Lanes.follows(self, before: Lanes, k: Lane, toy: Desk, moved: Int) -> Bool {
+  @steps_left[k] == before.steps_left[k] - moved
+    and if before.is_frozen(k, toy) {
+      moved == 0 and identical(@bob(k), before.bob(k))
+    } else {
+      moved == 1 and identical(@bob(k), model.step(toy, before.bob(k)))
+    }
+}
+
+// Lane k's numbers are those of the first `count` magnets.
+spec fn Pulls.are_of(self, lanes: Lanes, k: Lane, magnets: Magnets, count: Int) -> Bool {
+  (x, y) = (lanes.x[k], lanes.y[k])
+  0 <= count <= magnets.size
+    and identical(Point { x: @pull_x[k], y: @pull_y[k] }, model.pull_of(x, y, magnets, count))
+    and identical(
+      @nearest[k],
+      model.gap_to_beat(x, y, magnets, model.closest(x, y, magnets, count)),
+    )
+}
+
+// Each swing that has been loaded is either in a lane, with its fate unchanged, or rightly
+// reported.
+spec fn Lanes.keeps_track(
+  self,
+  toy: Desk,
+  swings: [Swing],
+  swing_in: [Size?; lane_count],
+  reports: [Report],
+  loaded: Int,
+) -> Bool {
+  loaded <= swings.size
+    and reports.size == swings.size
+    and (every i in 0..swings.size { reports[i].index == swings[i].index })
+    and (every i in 0..loaded {
+      reports[i] == swings[i].due(toy)
+        or any k in 0..lane_count { swing_in[k] is some(at) and at == i }
+    })
+    and every k in 0..lane_count {
+      if swing_in[k] is some(i) { i < loaded and @fate(k, toy) == swings[i].due(toy).outcome }
+    }
+}
+
+// What a loop over a mask's bits does in each pass.
+pub proof fn lowest_bit(mask: u32) {
+  require mask != 0
+  claim has_bit32(mask, mask.trailing_zeros())
+  claim every k in 0..32 {
+    has_bit32(mask & (mask - 1), k) == (has_bit32(mask, k) and k != mask.trailing_zeros())
+  }
 }

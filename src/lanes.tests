@@ -4,9 +4,9 @@ import ./samples { plain_outcomes, scattered, usual }
 
 fn swing_all(toy: Desk, starts: [Point]) -> List<Outcome> {
   swings = List.filled_by(starts.size, i => Swing.released(i, starts[i], toy.max_steps))
-  var outcomes = List<Outcome?>.filled(starts.size, none)
-  finish_all(toy, swings, (index, outcome) => { outcomes[index] = outcome })
-  outcomes.map(outcome => outcome else panic("every swing is reported"))
+  reports = finish_all(toy, swings)
+  expect reports.map(report => report.index) == swings.map(swing => swing.index)
+  reports.map(report => report.outcome)
 }
 
 fn expect_plain_outcomes(toy: Desk, starts: [Point]) {

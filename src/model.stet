@@ -2,7 +2,7 @@
 // terms.
 //
 // It calls none of the program's functions and has its own numbers, so that a slip in one shows.
-import ./desk { Desk, Outcome, Point }
+import ./desk { Desk, MagnetIndex, Magnets, Outcome, Point }
 import ./plain { Bob }
 
 // A magnet wins within the limit, at the first moment that the bob is slow and close to one. A
@@ -101,4 +101,50 @@ pub spec fn leads(x: F32, y: F32, magnets: [Point], seen: Int, leader: Int?, to_
         and every i in 0..m { not (gap_squared(x, y, magnets[i]) <= to_beat) }
       none => to_beat == 0.01
     }
+}
+
+// How a swing will end, if it has brought the bob here in this many steps without settling. The
+// fast code is proved by showing that nothing it does to a swing changes this.
+pub spec fn fate(toy: Desk, bob: Bob, steps: Int) -> Outcome {
+  decreases toy.max_steps + 1 - steps
+
+  if steps > toy.max_steps { return :unsettled }
+  if is_slow(bob) and closest(bob.x, bob.y, toy.magnets, toy.magnets.size) is some(winner) {
+    return :settled(winner, u32(max(steps, 0)))
+  }
+
+  fate(toy, step(toy, bob), steps + 1)
+}
+
+// The closest of the first `count` magnets, if any of them is close.
+pub spec fn closest(x: F32, y: F32, magnets: Magnets, count: Int) -> MagnetIndex? {
+  require 0 <= count <= magnets.size
+  claim if result is some(m) { m < count }
+  claim leads(x, y, magnets, count, result, gap_to_beat(x, y, magnets, result))
+
+  if count == 0 { return none }
+  leader = closest(x, y, magnets, count - 1)
+  is_nearer = gap_squared(x, y, magnets[count - 1]) < gap_to_beat(x, y, magnets, leader)
+  if is_nearer { count - 1 } else { leader }
+}
+
+pub spec fn gap_to_beat(x: F32, y: F32, magnets: [Point], leader: Int?) -> F32 {
+  if leader is some(m) and 0 <= m < magnets.size { gap_squared(x, y, magnets[m]) } else { 0.01 }
+}
+
+pub proof fn fate_is_plain(toy: Desk, start: Point) {
+  claim fate(toy, Bob { x: start.x, y: start.y }, 0) == plain.swing(toy, start)
+
+  fate_keeps_the_rules(toy, start, 0)
+  has_one_outcome(toy, start, fate(toy, bob_after(toy, start, 0), 0), plain.swing(toy, start))
+}
+
+proof fn fate_keeps_the_rules(toy: Desk, start: Point, steps: Int) {
+  require steps >= 0, lasts(toy, start, steps)
+  decreases toy.max_steps + 1 - steps
+  claim is_outcome(toy, start, fate(toy, bob_after(toy, start, steps), steps))
+
+  if steps <= toy.max_steps and not is_settled(bob_after(toy, start, steps), toy.magnets) {
+    fate_keeps_the_rules(toy, start, steps + 1)
+  }
 }

@@ -29,7 +29,7 @@ pub simd fn follow(toy: Desk, count: Size, next_start: fn() -> Point, report: fn
 
       released = min(released + queue_size, count)
       if leftovers.size >= max_leftovers {
-        lanes.finish_all(toy, leftovers, report)
+        for ended in lanes.finish_all(toy, leftovers) { report(ended.index, ended.outcome) }
         leftovers.clear()
       }
     }
@@ -44,7 +44,7 @@ pub simd fn follow(toy: Desk, count: Size, next_start: fn() -> Point, report: fn
     }
   }
 
-  lanes.finish_all(toy, leftovers, report)
+  for ended in lanes.finish_all(toy, leftovers) { report(ended.index, ended.outcome) }
 }
 
 // Reports each swing that's over, and adds the rest to `leftovers`.
