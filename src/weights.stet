@@ -8,11 +8,21 @@ import ./desk
 pub const min_reach_squared: F32 = 0.01
 pub const max_reach_squared: F32 = 1e30
 
-tested claim every reach_squared: F32 {
-  if min_reach_squared <= reach_squared <= max_reach_squared {
-    from_rough_inverse(rough_inverse(reach_squared), reach_squared)
-      == desk.magnet_kick / reach_squared
+// This rests on exact roundings, which the prover can't follow. So test/every_weight.stet tries
+// each float in the range, and the claims that rely on it have it as their condition.
+pub spec fn are_exact() -> Bool {
+  opaque
+
+  every reach_squared: F32 {
+    if min_reach_squared <= reach_squared <= max_reach_squared { is_exact(reach_squared) }
   }
+}
+
+tested claim are_exact()
+
+pub inline fn is_exact(reach_squared: F32) -> Bool {
+  from_rough_inverse(rough_inverse(reach_squared), reach_squared)
+    == desk.magnet_kick / reach_squared
 }
 
 // Returns 1 / reach_squared, to about 13 bits.

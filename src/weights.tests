@@ -1,8 +1,3 @@
-fn is_exact(reach_squared: F32) -> Bool {
-  from_rough_inverse(rough_inverse(reach_squared), reach_squared)
-    == desk.magnet_kick / reach_squared
-}
-
 // Doubling the input halves or keeps each number exactly, so this stands for the whole range.
 test "it's the same as dividing, for every float from 1 to 2" {
   set_time_limit(120s)
