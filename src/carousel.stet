@@ -20,7 +20,7 @@ const move_lag = 5
 // rows take turns, and each has taken this many steps since its last turn.
 pub const burst_steps = 17
 
-// A float counts exactly to 16 times this. A swing that goes on longer leaves the carousel.
+// A swing that goes on longer leaves the carousel, long before its count could overflow.
 const max_counted_steps: u32 = 1 << 20
 
 type Floats = [F32; row_size]
@@ -46,8 +46,8 @@ data Row {
   // The mask. It's 0 for a lane that's frozen, whose position and steps then stay as they are.
   time_step: Floats = zeros,
 
-  steps: Floats = zeros,         // how many the bob has taken
-  rough_inverse: Floats = ones,  // of the first magnet's reach_squared
+  steps: [u32; row_size] = [0; row_size],  // how many the bob has taken
+  rough_inverse: Floats = ones,            // of the first magnet's reach_squared
   pulls: [Pull; desk.max_magnets] = [Pull {}; desk.max_magnets],
   swing_in: [Size?; row_size] = [none; row_size],
 }
@@ -58,7 +58,7 @@ pub type Carousel {
   next_to_end: u16 = u16.max_value(),  // a bit for each lane to refill in the row after that
   magnets: read desk.Magnets,
   speed_kept: F32,
-  step_limit: F32,
+  step_limit: u32,
   has_level_twins: Bool,
 }
 
@@ -66,13 +66,13 @@ pub type Carousel {
 pub data Start { index: Size, x: F32, y: F32 }
 
 // A lane's numbers, when its swing was taken out of the carousel.
-pub data Ending { index: Size, x: F32, y: F32, vx: F32, vy: F32, time_step: F32, steps: F32 }
+pub data Ending { index: Size, x: F32, y: F32, vx: F32, vy: F32, time_step: F32, steps: u32 }
 
 pub fn Carousel.new(toy: Desk) -> Carousel {
   Carousel {
     magnets: toy.magnets,
     speed_kept: toy.speed_kept(),
-    step_limit: F32(min(toy.max_steps, max_counted_steps)),
+    step_limit: min(toy.max_steps, max_counted_steps),
     has_level_twins: has_level_twins(toy.magnets),
   }
 }
@@ -104,11 +104,11 @@ pub inline fn Carousel.advance(edit self, edit waiting: List<Start>, edit ending
 // each burst. By then they can't be 10 times as large, so every reach_squared is in the range that
 // weights.stet needs. Every speed is finite too, so a time step of 0 does freeze a bob.
 pub inline fn is_in_range(x: F32, y: F32, vx: F32 = 0.0, vy: F32 = 0.0) -> Bool {
-  x.mul_add(x, y.mul_add(y, vx.mul_add(vx, vy * vy))) < 1e12
+  (x.abs() < 1e6) & (y.abs() < 1e6) & (vx.abs() < 1e6) & (vy.abs() < 1e6)
 }
 
 // Returns a bit for each lane that's frozen, out of steps or out of range.
-inline fn Row.ended_lanes(self, step_limit: F32) -> u16 {
+inline fn Row.ended_lanes(self, step_limit: u32) -> u16 {
   masks.bitmask_x16(k => {
     (@time_step[k] == 0.0)
       | (@steps[k] > step_limit)
@@ -134,7 +134,7 @@ inline fn Row.replace(
 
     if waiting.pop() is some(start) {
       (@x[k], @y[k], @vx[k], @vy[k]) = (start.x, start.y, 0.0, 0.0)
-      (@time_step[k], @steps[k], @swing_in[k]) = (desk.time_step, 0.0, start.index)
+      (@time_step[k], @steps[k], @swing_in[k]) = (desk.time_step, 0, start.index)
     }
   }
 }
@@ -251,10 +251,9 @@ inline fn Row.freeze_settled(edit self, nearest: Floats) {
   }
 }
 
-// Adds 1 unless the lane is frozen. The product is so near to 1 that the sum rounds to a whole
-// number.
-inline fn count_step(steps: F32, time_step: F32) -> F32 {
-  time_step.mul_add(1.0 / desk.time_step, steps)
+// Adds 1 unless the lane is frozen. It never wraps, but a `+` would keep a guard in the hot loop.
+inline fn count_step(steps: u32, time_step: F32) -> u32 {
+  steps +% if time_step == 0.0 { 0 } else { 1 }
 }
 
 inline fn Row.move(edit self, pull_x: Floats, pull_y: Floats, speed_kept: F32) {

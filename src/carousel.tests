@@ -10,14 +10,14 @@ test "a burst keeps a bob that was in range within what weights.stet needs" {
   }
 
   expect not is_in_range(1.001e6, 0.0) and not is_in_range(0.0, 0.0, 0.0, 1.001e6)
-  expect (distance + 1e6).powi(4) < F64(weights.max_reach_squared)
+  expect (distance + 1e6).hypot(distance + 1e6).powi(4) < F64(weights.max_reach_squared)
 }
 
-test "a float counts every step that a swing can take in the carousel" {
-  var steps = F32(0), wrong = 0
+test "every step that a swing can take in the carousel is counted" {
+  var steps = u32(0), wrong = 0
   for count in 1..2 * Int(max_counted_steps) {
     steps = count_step(steps, desk.time_step)
-    wrong += Int(steps != F32(count) or count_step(steps, 0.0) != steps)
+    wrong += Int(steps != count or count_step(steps, 0.0) != steps)
   }
 
   expect wrong == 0

@@ -56,8 +56,7 @@ inline fn report_endings(
 ) {
   spots = Spots.of(toy.magnets)
   for ending in endings {
-    Ending { index, x, y, vx, vy, .. } = ending
-    steps = u32(ending.steps.to_int(0, u32.max_value()) else panic("it's a count"))
+    Ending { index, x, y, vx, vy, steps, .. } = ending
     if steps > toy.max_steps {
       report(index, :unsettled)
     } else if ending.time_step == 0.0 {
