@@ -21,7 +21,7 @@ const move_lag = 5
 pub const burst_steps = 17
 
 // A swing that goes on longer leaves the carousel, long before its count could overflow.
-const max_counted_steps: u32 = 1 << 20
+pub const max_counted_steps: u32 = 1 << 20
 
 type Floats = [F32; row_size]
 type RowIndex = Int where 0 <= it < row_count

@@ -1,0 +1,152 @@
+// One lane of the carousel, as plain numbers, and why a step there is as good as a plain one. None
+// of this is compiled. carousel.stet claims that each of its lanes does just this.
+import ./carousel { is_in_range, max_counted_steps }
+import ./desk { Desk, Magnets, Outcome, Point }
+import ./model { closest, gap_squared, pull_of, reach_squared }
+import ./plain { Bob }
+import ./weights
+
+// The most steps that a lane takes after it was last found to be in range.
+pub const max_age = 19
+
+pub spec data Seat { bob: Bob, time_step: F32, steps: Int }
+
+// The first half of a step freezes a bob that has settled, or else counts the step.
+pub spec fn Seat.checked(self, toy: Desk) -> Seat {
+  is_close = closest(@bob.x, @bob.y, toy.magnets, toy.magnets.size) is not none
+  time_step = if model.is_slow(@bob) and is_close { 0.0 } else { @time_step }
+  Seat { bob: @bob, time_step, steps: if time_step == 0.0 { @steps } else { @steps + 1 } }
+}
+
+// The second half moves the bob. Even a frozen one's speed changes.
+pub spec fn Seat.moved(self, toy: Desk) -> Seat {
+  Bob { vx, vy, .. } = model.step(toy, @bob)
+  bob = Bob { x: vx.mul_add(@time_step, @bob.x), y: vy.mul_add(@time_step, @bob.y), vx, vy }
+  Seat { bob, time_step: @time_step, steps: @steps }
+}
+
+pub spec fn Seat.fate(self, toy: Desk) -> Outcome {
+  if @time_step != 0.0 { return model.fate(toy, @bob, @steps) }
+  winner = closest(@bob.x, @bob.y, toy.magnets, toy.magnets.size) else return :unsettled
+  if 0 <= @steps <= toy.max_steps { :settled(winner, u32(@steps)) } else { :unsettled }
+}
+
+// The swing is heading for this outcome, and was in range no more than `age` steps ago.
+pub spec fn Seat.is_on_course(self, toy: Desk, outcome: Outcome, age: Int) -> Bool {
+  opaque
+
+  @fate(toy) == outcome
+    and (identical(@time_step, 0.0) or identical(@time_step, 0.04))
+    and 0 <= @steps <= max_counted_steps + age
+    and is_within(@bob, bound_at(age))
+}
+
+spec fn bound_at(age: Int) -> F32 { 1e6 + 3e5 * F32(min(max(age, 0), max_age)) }
+
+spec fn is_within(bob: Bob, bound: F32) -> Bool {
+  bob.x.abs() <= bound and bob.y.abs() <= bound and bob.vx.abs() <= bound and bob.vy.abs() <= bound
+}
+
+pub spec fn are_in_range(magnets: Magnets) -> Bool {
+  every m in 0..magnets.size { is_in_range(magnets[m].x, magnets[m].y) }
+}
+
+// The bob's distance from this magnet is in the range that weights.stet needs.
+pub spec fn can_weigh(x: F32, y: F32, magnet: Point) -> Bool {
+  weights.min_reach_squared <= reach_squared(x, y, magnet) <= weights.max_reach_squared
+}
+
+pub proof fn stays_on_course(toy: Desk, seat: Seat, outcome: Outcome, age: Int) {
+  require are_in_range(toy.magnets), 0 <= age < max_age, seat.is_on_course(toy, outcome, age)
+  claim seat.checked(toy).moved(toy).is_on_course(toy, outcome, age + 1)
+  claim can_weigh(seat.bob.x, seat.bob.y, toy.magnets[0])
+  claim seat.steps < u32.max_value()
+
+  (checked, next) = (seat.checked(toy), seat.checked(toy).moved(toy))
+  unfold seat.is_on_course(toy, outcome, age)
+  prove 1e6 <= bound_at(age) <= 6.5e6
+  one_pull_is_small(seat.bob.x, seat.bob.y, toy.magnets[0])
+  grows_slowly(toy, checked, bound_at(age), bound_at(age + 1))
+  if checked.time_step == 0.0 {
+    frozen_stays_put(toy, checked)
+    same_place_same_winner(seat.bob, next.bob, toy.magnets, toy.magnets.size)
+  } else {
+    prove identical(next.bob, model.step(toy, seat.bob))
+  }
+
+  prove next.fate(toy) == seat.fate(toy)
+}
+
+proof fn frozen_stays_put(toy: Desk, seat: Seat) {
+  require identical(seat.time_step, 0.0),
+    is_within(seat.bob, 7e6),
+    is_within(seat.moved(toy).bob, 7e6)
+  claim seat.moved(toy).bob.x == seat.bob.x and seat.moved(toy).bob.y == seat.bob.y
+}
+
+// This takes a proof because a frozen bob's -0 may turn into 0.
+proof fn same_place_same_winner(a: Bob, b: Bob, magnets: Magnets, count: Int) {
+  require a.x == b.x,
+    a.y == b.y,
+    is_within(a, 7e6),
+    are_in_range(magnets),
+    0 <= count <= magnets.size
+  claim closest(a.x, a.y, magnets, count) == closest(b.x, b.y, magnets, count)
+
+  if count == 0 { return }
+  same_place_same_winner(a, b, magnets, count - 1)
+  same_place_same_gap(a, b, magnets[count - 1])
+  if closest(a.x, a.y, magnets, count - 1) is some(m) { same_place_same_gap(a, b, magnets[m]) }
+}
+
+proof fn same_place_same_gap(a: Bob, b: Bob, magnet: Point) {
+  require a.x == b.x, a.y == b.y, is_within(a, 7e6), is_in_range(magnet.x, magnet.y)
+  claim gap_squared(a.x, a.y, magnet) == gap_squared(b.x, b.y, magnet) by {
+    cases magnet.x - a.x == 0.0
+  }
+
+  (dy, other_dy) = (magnet.y - a.y, magnet.y - b.y)
+  prove magnet.x - a.x == magnet.x - b.x by { cases a.x == 0.0 }
+  prove dy == other_dy by { cases a.y == 0.0 }
+  prove identical(dy * dy, other_dy * other_dy) by { cases dy == 0.0 }
+}
+
+proof fn grows_slowly(toy: Desk, seat: Seat, bound: F32, next_bound: F32) {
+  require 1e6 <= bound <= 6.5e6, bound + 2.9e5 <= next_bound <= 7e6, is_within(seat.bob, bound)
+  require are_in_range(toy.magnets)
+  require identical(seat.time_step, 0.0) or identical(seat.time_step, 0.04)
+  claim is_within(seat.moved(toy).bob, next_bound)
+
+  (bob, kept) = (seat.bob, model.speed_kept(toy))
+  pull = pull_of(bob.x, bob.y, toy.magnets, toy.magnets.size)
+  prove 0.0 <= kept <= 1.001 by { cases toy.friction <= F32.max_value() }
+  pull_is_small(bob.x, bob.y, toy.magnets, toy.magnets.size)
+  axis_grows_slowly(bob.x, bob.vx, kept, pull.x, bound)
+  axis_grows_slowly(bob.y, bob.vy, kept, pull.y, bound)
+}
+
+proof fn axis_grows_slowly(x: F32, vx: F32, kept: F32, pull: F32, bound: F32) {
+  require 1e6 <= bound <= 6.5e6, x.abs() <= bound, vx.abs() <= bound
+  require 0.0 <= kept <= 1.001, pull.abs() <= 1000.0
+
+  spec next_vx = x.mul_add(-0.02, vx.mul_add(kept, pull))
+  claim next_vx.abs() <= bound + 1.5e5
+  claim next_vx.mul_add(0.04, x).abs() <= bound + 2.8e5
+}
+
+proof fn pull_is_small(x: F32, y: F32, magnets: Magnets, count: Int) {
+  require x.abs() <= 7e6, y.abs() <= 7e6, are_in_range(magnets), 0 <= count <= magnets.size
+  claim pull_of(x, y, magnets, count).x.abs() <= 101.0 * F32(count)
+  claim pull_of(x, y, magnets, count).y.abs() <= 101.0 * F32(count)
+
+  if count == 0 { return }
+  pull_is_small(x, y, magnets, count - 1)
+  one_pull_is_small(x, y, magnets[count - 1])
+}
+
+proof fn one_pull_is_small(x: F32, y: F32, magnet: Point) {
+  require x.abs() <= 7e6, y.abs() <= 7e6, is_in_range(magnet.x, magnet.y)
+  claim can_weigh(x, y, magnet)
+  claim ((magnet.x - x) * model.weight(x, y, magnet)).abs() <= 100.0
+  claim ((magnet.y - y) * model.weight(x, y, magnet)).abs() <= 100.0
+}
