@@ -5,8 +5,13 @@
 // many such chains. So a step is cut into stages, and each tick does every stage to a different
 // row. No work in a tick then waits for another stage's.
 import masks
-import ./desk { Desk }
+import ./desk { Desk, Point }
+import ./model
+import ./plain { Bob }
+import ./seat { Seat }
 import ./weights
+
+part proofs/stages
 
 pub const row_size = 16
 pub const row_count = 8  // a power of two
@@ -24,6 +29,7 @@ pub const burst_steps = 17
 pub const max_counted_steps: u32 = 1 << 20
 
 type Floats = [F32; row_size]
+type Rows = [Row; row_count]
 type RowIndex = Int where 0 <= it < row_count
 
 const zeros: Floats = [0.0; row_size]
@@ -53,14 +59,16 @@ data Row {
 }
 
 pub type Carousel {
-  rows: [Row; row_count] = [Row {}; row_count],
+  rows: Rows = [Row {}; row_count],
   head: RowIndex = 0,                  // the next row for the first stage
   next_to_end: u16 = u16.max_value(),  // a bit for each lane to refill in the row after that
-  magnets: read desk.Magnets,
+  toy: read Desk,
   speed_kept: F32,
   step_limit: u32,
   has_level_twins: Bool,
 }
+  claim identical(@speed_kept, model.speed_kept(@toy)) and @step_limit <= max_counted_steps
+  claim if @has_level_twins { are_level(@toy.magnets) }
 
 // A swing that's ready for a lane. Like every magnet, it has to be in range.
 pub data Start { index: Size, x: F32, y: F32 }
@@ -70,7 +78,7 @@ pub data Ending { index: Size, x: F32, y: F32, vx: F32, vy: F32, time_step: F32,
 
 pub fn Carousel.new(toy: Desk) -> Carousel {
   Carousel {
-    magnets: toy.magnets,
+    toy,
     speed_kept: toy.speed_kept(),
     step_limit: min(toy.max_steps, max_counted_steps),
     has_level_twins: has_level_twins(toy.magnets),
@@ -86,7 +94,7 @@ pub inline fn Carousel.advance(edit self, edit waiting: List<Start>, edit ending
 
   // The next row's lanes are chosen now, so that the branches on them don't hold up the ticks.
   @next_to_end = @rows[row_at(@head + 2)].ended_lanes(@step_limit)
-  match @magnets.size {
+  match @toy.magnets.size {
     1 => @run_burst<1>()
     2 => @run_burst<2>()
     3 => @run_burst<3>()
@@ -142,6 +150,8 @@ inline fn Row.replace(
 // Whether each magnet after the first is level with its twin, counting from the other end. That's
 // so in most rings of magnets, and twins can then share their arithmetic on y.
 fn has_level_twins(magnets: desk.Magnets) -> Bool {
+  claim if result { are_level(magnets) }
+
   for m in 1..magnets.size {
     if magnets[m].y.bits() != magnets[magnets.size - m].y.bits() { return false }
   }
@@ -155,44 +165,90 @@ simd fn Carousel.run_burst<n>(edit self) {
 }
 
 inline fn Carousel.run_ticks<n>(edit self, shares_y: Bool) {
-  require @magnets.size == n
+  require @toy.magnets.size == n
+  proved require shares_y == @has_level_twins
 
-  spares_divider = n >= 3  // With fewer magnets, it isn't the bottleneck.
   speed_kept = @speed_kept
   var magnet_x = [zeros; n], magnet_y = [zeros; n]
   for m in 0..n {
-    magnet_x[m] = [@magnets[m].x; row_size]
-    magnet_y[m] = [@magnets[m].y; row_size]
+    invariant are_copies(magnet_x, magnet_y, @toy.magnets, m)
+
+    magnet_x[m] = [@toy.magnets[m].x; row_size]
+    magnet_y[m] = [@toy.magnets[m].y; row_size]
   }
 
   for tick in @head..@head + burst_steps {
-    (measured, weighed, moved) = (row_at(tick), row_at(tick - weigh_lag), row_at(tick - move_lag))
-    var nearest = zeros, pull_x = zeros, pull_y = zeros
-    var x = copy @rows[measured].x, y = copy @rows[measured].y
+    run_tick<n>(edit @rows, tick, magnet_x, magnet_y, shares_y, speed_kept, proof_only(@toy))
+  }
+}
 
-    if spares_divider { @rows[row_at(tick - estimate_lag)].estimate() }
+inline fn run_tick<n>(
+  edit rows: Rows,
+  tick: Size,
+  magnet_x: [Floats; n],
+  magnet_y: [Floats; n],
+  shares_y: Bool,
+  speed_kept: F32,
+  toy: ProofOnly<Desk>,
+) {
+  proved require toy.magnets.size == n and are_copies(magnet_x, magnet_y, toy.magnets, n)
+  proved require if shares_y { are_level(toy.magnets) }
+  proved require identical(speed_kept, model.speed_kept(toy))
+  claim every r in 0..row_count { rows[r].follows((old rows)[r], toy, lag_of(r, tick)) }
 
-    // Mixing the stages spreads the divisions out, which keeps the divider busy.
-    for m in 0..n {
-      if spares_divider and m == 0 {
-        @rows[weighed].weigh_first()
-      } else {
-        @rows[weighed].pulls[m].weigh()
-      }
+  spares_divider = n >= 3  // With fewer magnets, it isn't the bottleneck.
+  (measured, estimated) = (row_at(tick), row_at(tick - estimate_lag))
+  (weighed, moved) = (row_at(tick - weigh_lag), row_at(tick - move_lag))
+  var nearest = zeros, pull_x = zeros, pull_y = zeros
+  var x = copy rows[measured].x, y = copy rows[measured].y
 
-      // Given the same y twice, the compiler does that arithmetic once.
-      level = if shares_y and m > n / 2 { n - m } else { m }
-      distance = @rows[measured].pulls[m].measure(magnet_x[m], magnet_y[level], x, y)
-      for k in 0..row_size {
-        nearest[k] = if m == 0 or distance[k] < nearest[k] { distance[k] } else { nearest[k] }
-      }
+  if spares_divider { rows[estimated].estimate() }
+  spec before = rows
 
-      @rows[moved].pulls[m].add_to(edit pull_x, edit pull_y)
+  // Mixing the stages spreads the divisions out, which keeps the divider busy.
+  for m in 0..n {
+    invariant every r in 0..row_count {
+      r == measured or r == weighed or identical(rows[r], before[r])
     }
 
-    @rows[measured].freeze_settled(nearest)
-    @rows[moved].move(pull_x, pull_y, speed_kept)
+    invariant rows[measured].has_swings_of(before[measured]) and rows[measured].is_measured(toy, m)
+    invariant rows[weighed].is_weighing(before[weighed], toy, m)
+    invariant every k in 0..row_size { is_nearest(nearest[k], x[k], y[k], toy.magnets, m) }
+    invariant rows[moved].adds_up_to(pull_x, pull_y, toy, m)
+
+    if spares_divider and m == 0 {
+      rows[weighed].weigh_first()
+    } else {
+      rows[weighed].pulls[m].weigh()
+    }
+
+    // Given the same y twice, the compiler does that arithmetic once.
+    level = if shares_y and m > n / 2 { n - m } else { m }
+    distance = rows[measured].pulls[m].measure(magnet_x[m], magnet_y[level], x, y)
+    nearest = if m == 0 { distance } else { least(distance, nearest) }
+    rows[moved].pulls[m].add_to(edit pull_x, edit pull_y)
   }
+
+  rows[measured].freeze_settled(nearest)
+  rows[moved].move(pull_x, pull_y, speed_kept)
+  prove rows[measured].follows((old rows)[measured], toy, 0)
+  prove rows[weighed].follows((old rows)[weighed], toy, weigh_lag)
+  prove rows[moved].follows((old rows)[moved], toy, move_lag)
+  prove rows[estimated].follows((old rows)[estimated], toy, estimate_lag)
+  proof covers_every_row(old rows, rows, toy, tick)
+}
+
+inline fn least(a: Floats, b: Floats) -> Floats {
+  claim every k in 0..row_size {
+    identical(result[k], if a[k] < b[k] { a[k] } else { b[k] })
+  }
+
+  var lesser = zeros
+  for k in 0..row_size {
+    lesser[k] = if a[k] < b[k] { a[k] } else { b[k] }
+  }
+
+  lesser
 }
 
 fn row_at(position: Int) -> RowIndex { position & (row_count - 1) }
@@ -205,6 +261,13 @@ inline fn Pull.measure(
   x: Floats,
   y: Floats,
 ) -> Floats {
+  claim identical(@weight, old @weight)
+  claim every k in 0..row_size {
+    magnet = Point { x: magnet_x[k], y: magnet_y[k] }
+    identical(result[k], model.gap_squared(x[k], y[k], magnet))
+      and @is_measured(k, x[k], y[k], magnet)
+  }
+
   var dx = zeros, dy = zeros, distance = zeros, reach_squared = zeros
   for k in 0..row_size {
     dx[k] = magnet_x[k] - x[k]
@@ -220,12 +283,24 @@ inline fn Pull.measure(
 
 // These two stages weigh the first magnet without the divider.
 inline fn Row.estimate(edit self) {
+  claim @is_estimated() and identical(self, Row { ..old self, rough_inverse: @rough_inverse })
+
   for k in 0..row_size {
     @rough_inverse[k] = weights.rough_inverse(@pulls[0].reach_squared[k])
   }
 }
 
 inline fn Row.weigh_first(edit self) {
+  claim identical(self, Row { ..old self, pulls: @pulls })
+  claim every m in 1..desk.max_magnets { identical(@pulls[m], (old @pulls)[m]) }
+  claim @pulls[0].has_distances_of((old @pulls)[0])
+  claim every k in 0..row_size {
+    identical(
+      @pulls[0].weight[k],
+      weights.from_rough_inverse(@rough_inverse[k], @pulls[0].reach_squared[k]),
+    )
+  }
+
   edit first = @pulls[0]
   for k in 0..row_size {
     first.weight[k] = weights.from_rough_inverse(@rough_inverse[k], first.reach_squared[k])
@@ -233,10 +308,18 @@ inline fn Row.weigh_first(edit self) {
 }
 
 inline fn Pull.weigh(edit self) {
+  claim @has_distances_of(old self)
+  claim every k in 0..row_size { identical(@weight[k], 0.02 / @reach_squared[k]) }
+
   for k in 0..row_size { @weight[k] = desk.magnet_kick / @reach_squared[k] }
 }
 
 inline fn Pull.add_to(self, edit pull_x: Floats, edit pull_y: Floats) {
+  claim every k in 0..row_size {
+    identical(pull_x[k], @dx[k].mul_add(@weight[k], (old pull_x)[k]))
+      and identical(pull_y[k], @dy[k].mul_add(@weight[k], (old pull_y)[k]))
+  }
+
   for k in 0..row_size {
     pull_x[k] = @dx[k].mul_add(@weight[k], pull_x[k])
     pull_y[k] = @dy[k].mul_add(@weight[k], pull_y[k])
@@ -244,6 +327,13 @@ inline fn Pull.add_to(self, edit pull_x: Floats, edit pull_y: Floats) {
 }
 
 inline fn Row.freeze_settled(edit self, nearest: Floats) {
+  claim identical(self, Row { ..old self, time_step: @time_step, steps: @steps })
+  claim every k in 0..row_size {
+    if (old @steps)[k] < u32.max_value() {
+      identical(@seat(k), (old self).seat(k).frozen_if(nearest[k] < 0.01))
+    }
+  }
+
   for k in 0..row_size {
     is_slow = @vx[k].mul_add(@vx[k], @vy[k] * @vy[k]) < desk.slow_squared
     @time_step[k] = if is_slow & (nearest[k] < desk.close_squared) { 0.0 } else { @time_step[k] }
@@ -257,6 +347,11 @@ inline fn count_step(steps: u32, time_step: F32) -> u32 {
 }
 
 inline fn Row.move(edit self, pull_x: Floats, pull_y: Floats, speed_kept: F32) {
+  claim identical(self, Row { ..old self, x: @x, y: @y, vx: @vx, vy: @vy })
+  claim every k in 0..row_size {
+    identical(@seat(k), (old self).seat(k).pushed(Point { x: pull_x[k], y: pull_y[k] }, speed_kept))
+  }
+
   for k in 0..row_size {
     @vx[k] = @x[k].mul_add(desk.gravity_kick, @vx[k].mul_add(speed_kept, pull_x[k]))
     @vy[k] = @y[k].mul_add(desk.gravity_kick, @vy[k].mul_add(speed_kept, pull_y[k]))

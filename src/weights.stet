@@ -39,3 +39,15 @@ pub inline fn from_rough_inverse(rough: F32, reach_squared: F32) -> F32 {
   weight = desk.magnet_kick * inverse
   (-weight).mul_add(reach_squared, desk.magnet_kick).mul_add(inverse, weight)
 }
+
+pub proof fn is_the_quotient(reach_squared: F32) {
+  require are_exact(), min_reach_squared <= reach_squared <= max_reach_squared
+  claim identical(
+    from_rough_inverse(rough_inverse(reach_squared), reach_squared),
+    0.02 / reach_squared,
+  )
+
+  unfold are_exact()
+  prove is_exact(reach_squared)
+  prove 0.02 / reach_squared > 0.0
+}
