@@ -5,13 +5,14 @@
 // many such chains. So a step is cut into stages, and each tick does every stage to a different
 // row. No work in a tick then waits for another stage's.
 import masks
-import ./desk { Desk, Point }
+import ./desk { Desk, Point, Report }
+import ./lanes
 import ./model
 import ./plain { Bob }
 import ./seat { Seat }
 import ./weights
 
-part proofs/stages
+part proofs/stages, proofs/schedule
 
 pub const row_size = 16
 pub const row_count = 8  // a power of two
@@ -56,13 +57,16 @@ data Row {
   rough_inverse: Floats = ones,            // of the first magnet's reach_squared
   pulls: [Pull; desk.max_magnets] = [Pull {}; desk.max_magnets],
   swing_in: [Size?; row_size] = [none; row_size],
+
+  // The report that each lane's swing has to end in.
+  due: ProofOnly<[Report?; row_size]> = proof_only([none; row_size]),
 }
 
 pub type Carousel {
   rows: Rows = [Row {}; row_count],
   head: RowIndex = 0,                  // the next row for the first stage
   next_to_end: u16 = u16.max_value(),  // a bit for each lane to refill in the row after that
-  toy: read Desk,
+  pub readonly toy: read Desk,
   speed_kept: F32,
   step_limit: u32,
   has_level_twins: Bool,
@@ -71,12 +75,14 @@ pub type Carousel {
   claim if @has_level_twins { are_level(@toy.magnets) }
 
 // A swing that's ready for a lane. Like every magnet, it has to be in range.
-pub data Start { index: Size, x: F32, y: F32 }
+pub data Start { index: Size, x: F32, y: F32 } where is_in_range(x, y)
 
 // A lane's numbers, when its swing was taken out of the carousel.
 pub data Ending { index: Size, x: F32, y: F32, vx: F32, vy: F32, time_step: F32, steps: u32 }
 
 pub fn Carousel.new(toy: Desk) -> Carousel {
+  claim result.is_sound() and result.has_empty_rows(row_count) and identical(result.toy, toy)
+
   Carousel {
     toy,
     speed_kept: toy.speed_kept(),
@@ -88,12 +94,39 @@ pub fn Carousel.new(toy: Desk) -> Carousel {
 // Gives one row new swings in place of those that have ended, and runs a burst of ticks. If none
 // are waiting, it takes out all that row's swings, so row_count such calls empty the carousel.
 pub inline fn Carousel.advance(edit self, edit waiting: List<Start>, edit endings: List<Ending>) {
+  proved require @is_sound() and (waiting.is_empty() or seat.are_in_range(@toy.magnets))
+  claim @is_sound() and identical(@toy, old @toy) and waiting.size <= old waiting.size
+
+  // No swing is lost or doubled, and none has its fate changed.
+  claim if weights.are_exact() {
+    every report: Report {
+      @owes(report) + owed_by(waiting, endings, @toy, report)
+        == (old self).owes(report) + owed_by(old waiting, old endings, @toy, report)
+    }
+  }
+
+  claim every count in 0..row_count {
+    if (old waiting).is_empty() and (old self).has_empty_rows(count) { @has_empty_rows(count + 1) }
+  }
+
   // This row is between two steps, and the first stage doesn't need it for another tick.
   lane_bits = if waiting.is_empty() { u16.max_value() } else { @next_to_end }
-  @rows[row_at(@head + 1)].replace(lane_bits, edit waiting, edit endings)
+  proof may_end_more(@rows[row_at(@head + 1)], @toy, @next_to_end, lane_bits)
+  @rows[row_at(@head + 1)].replace(lane_bits, edit waiting, edit endings, proof_only(@toy))
+  spec refilled = @rows
 
   // The next row's lanes are chosen now, so that the branches on them don't hold up the ticks.
   @next_to_end = @rows[row_at(@head + 2)].ended_lanes(@step_limit)
+  proof passes_the_turn(old @rows, @rows, @toy, @head, old @next_to_end, @next_to_end)
+  @run_any_burst()
+  proof owe_the_same(refilled, @rows)
+  @head = row_at(@head + burst_steps)
+}
+
+inline fn Carousel.run_any_burst(edit self) {
+  proved require @is_in_burst(0)
+  claim @is_in_burst(burst_steps) and @holds_the_swings_of(old self)
+
   match @toy.magnets.size {
     1 => @run_burst<1>()
     2 => @run_burst<2>()
@@ -104,8 +137,6 @@ pub inline fn Carousel.advance(edit self, edit waiting: List<Start>, edit ending
     7 => @run_burst<7>()
     else => @run_burst<8>()
   }
-
-  @head = row_at(@head + burst_steps)
 }
 
 // The carousel only takes magnets and bobs whose numbers are below a million, and looks again after
@@ -117,6 +148,8 @@ pub inline fn is_in_range(x: F32, y: F32, vx: F32 = 0.0, vy: F32 = 0.0) -> Bool 
 
 // Returns a bit for each lane that's frozen, out of steps or out of range.
 inline fn Row.ended_lanes(self, step_limit: u32) -> u16 {
+  claim every k in 0..row_size { has_bit(result, k) or @may_go_on(k, step_limit) }
+
   masks.bitmask_x16(k => {
     (@time_step[k] == 0.0)
       | (@steps[k] > step_limit)
@@ -130,20 +163,64 @@ inline fn Row.replace(
   lane_bits: u16,
   edit waiting: List<Start>,
   edit endings: List<Ending>,
+  toy: ProofOnly<Desk>,
 ) {
+  proved require @is_sound(toy, burst_steps, lane_bits)
+  proved require waiting.is_empty() or seat.are_in_range(toy.magnets)
+  claim @is_sound(toy, burst_steps, 0) and waiting.size <= old waiting.size
+  claim Handover { row: self, waiting, endings }.keeps(
+    Handover { row: old self, waiting: old waiting, endings: old endings },
+    toy,
+  )
+  claim if (old waiting).is_empty() and lane_bits == u16.max_value() { @is_empty() }
+
+  spec before = Handover { row: self, waiting, endings }
   var left = u32(lane_bits)
   while left != 0 {
-    k = left.trailing_zeros()
-    left &= left - 1
-    if @swing_in[k].take() is some(index) {
-      (x, y, vx, vy) = (@x[k], @y[k], @vx[k], @vy[k])
-      endings.push(Ending { index, x, y, vx, vy, time_step: @time_step[k], steps: @steps[k] })
+    invariant @is_sound(toy, burst_steps, left) and waiting.size <= before.waiting.size
+    invariant Handover { row: self, waiting, endings }.keeps(before, toy)
+    invariant if before.waiting.is_empty() and lane_bits == u16.max_value() {
+      every k in 0..row_size { has_bit32(left, k) or @due[k] is none }
     }
 
-    if waiting.pop() is some(start) {
-      (@x[k], @y[k], @vx[k], @vy[k]) = (start.x, start.y, 0.0, 0.0)
-      (@time_step[k], @steps[k], @swing_in[k]) = (desk.time_step, 0, start.index)
-    }
+    spec overdue = left
+    proof lanes.lowest_bit(left)
+    k = left.trailing_zeros()
+    left &= left - 1
+    spec row = self
+    @replace_lane(k, edit waiting, edit endings, toy)
+    proof renews_one_lane(row, self, toy, k, overdue, left)
+  }
+}
+
+inline fn Row.replace_lane(
+  edit self,
+  k: masks.Lane16,
+  edit waiting: List<Start>,
+  edit endings: List<Ending>,
+  toy: ProofOnly<Desk>,
+) {
+  proved require @lane_is_sound(k, toy, false, seat.max_age)
+  proved require waiting.is_empty() or seat.are_in_range(toy.magnets)
+  claim @lane_is_sound(k, toy, false, burst_steps / row_count) and @differs_only_at(k, old self)
+  claim Handover { row: self, waiting, endings }.keeps(
+    Handover { row: old self, waiting: old waiting, endings: old endings },
+    toy,
+  )
+  claim waiting.size <= old waiting.size and if (old waiting).is_empty() { @due[k] is none }
+
+  if @swing_in[k].take() is some(index) {
+    (x, y, vx, vy) = (@x[k], @y[k], @vx[k], @vy[k])
+    ending = Ending { index, x, y, vx, vy, time_step: @time_step[k], steps: @steps[k] }
+    prove if weights.are_exact() { @due[k] == ending.due(toy) }
+    endings.push(ending)
+    @due = proof_only(with_due(@due, k, none))
+  }
+
+  if waiting.pop() is some(start) {
+    (@x[k], @y[k], @vx[k], @vy[k]) = (start.x, start.y, 0.0, 0.0)
+    (@time_step[k], @steps[k], @swing_in[k]) = (desk.time_step, 0, start.index)
+    @due = proof_only(with_due(@due, k, start.due(toy)))
   }
 }
 
@@ -161,12 +238,17 @@ fn has_level_twins(magnets: desk.Magnets) -> Bool {
 
 // There's a copy of the loop for each number of magnets, with twins and without.
 simd fn Carousel.run_burst<n>(edit self) {
+  proved require @is_in_burst(0)
+  claim @is_in_burst(burst_steps) and @holds_the_swings_of(old self)
+
   if @has_level_twins { @run_ticks<n>(shares_y: true) } else { @run_ticks<n>(shares_y: false) }
 }
 
 inline fn Carousel.run_ticks<n>(edit self, shares_y: Bool) {
   require @toy.magnets.size == n
   proved require shares_y == @has_level_twins
+  proved require @is_in_burst(0)
+  claim @is_in_burst(burst_steps) and @holds_the_swings_of(old self)
 
   speed_kept = @speed_kept
   var magnet_x = [zeros; n], magnet_y = [zeros; n]
@@ -178,7 +260,11 @@ inline fn Carousel.run_ticks<n>(edit self, shares_y: Bool) {
   }
 
   for tick in @head..@head + burst_steps {
+    invariant @is_in_burst(tick - @head) and @holds_the_swings_of(old self)
+
+    spec before = @rows
     run_tick<n>(edit @rows, tick, magnet_x, magnet_y, shares_y, speed_kept, proof_only(@toy))
+    proof ticks_keep_rows_sound(before, @rows, @toy, @head, @next_to_end, tick)
   }
 }
 

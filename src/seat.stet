@@ -69,6 +69,7 @@ pub proof fn stays_on_course(toy: Desk, seat: Seat, outcome: Outcome, age: Int) 
   claim seat.checked(toy).moved(toy).is_on_course(toy, outcome, age + 1)
   claim can_weigh(seat.bob.x, seat.bob.y, toy.magnets[0])
   claim seat.steps < u32.max_value()
+  claim not gap_squared(seat.bob.x, seat.bob.y, toy.magnets[0]).is_nan()
 
   (checked, next) = (seat.checked(toy), seat.checked(toy).moved(toy))
   unfold seat.is_on_course(toy, outcome, age)
