@@ -28,8 +28,22 @@ pub fn View.release_point(self, pixel: Int) -> Point {
 // Gives the release points of one pixel after another, with less arithmetic for each.
 pub type Scan { view: View, half_pixel: F64, right: Int, up: Int, y: F32 }
 
+// This pixel of this view is next. At the end of a row, the scan hasn't moved down yet.
+pub spec fn Scan.is_at(self, view: View, pixel: Int) -> Bool {
+  (column, row) = ((@right + view.width - 1) / 2, (view.height - 1 - @up) / 2)
+  identical(@view, view)
+    and identical(@half_pixel, half_span / F64(min(view.width, view.height)))
+    and 0 <= column <= view.width
+    and @right == 2 * column + 1 - view.width
+    and 0 <= row
+    and @up == view.height - 1 - 2 * row
+    and pixel == row * view.width + column
+    and identical(@y, @shifted(view.center.y, @up))
+}
+
 pub fn View.scan_from(self, pixel: Int) -> Scan {
   require 0 <= pixel < @pixel_count()
+  claim result.is_at(self, pixel)
 
   Scan {
     view: self,
@@ -41,6 +55,12 @@ pub fn View.scan_from(self, pixel: Int) -> Scan {
 }
 
 pub inline fn Scan.next(edit self) -> Point {
+  claim every pixel in 0..@view.pixel_count() {
+    if (old self).is_at(@view, pixel) {
+      identical(result, @view.release_point(pixel)) and @is_at(@view, pixel + 1)
+    }
+  }
+
   if @right > @view.width {
     (@right, @up) = (1 - @view.width, @up - 2)
     @y = @shifted(@view.center.y, @up)
