@@ -1,4 +1,5 @@
 import random
+import ./desk { Outcome }
 import ./plain
 import ./carousel { burst_steps, row_count, row_size }
 import ./samples { plain_outcomes, scattered, usual }
@@ -13,19 +14,20 @@ fn padded(toy: Desk, starts: [Point]) -> List<Point> {
 }
 
 fn swing_all(toy: Desk, starts: [Point]) -> List<Outcome> {
-  var outcomes = List<Outcome?>.filled(starts.size, none), released = 0
-  follow(
-    toy,
-    starts.size,
-    () => {
-      released += 1
-      starts[released - 1]
-    },
-    (index, outcome) => {
-      expect outcomes[index] is none
-      outcomes[index] = outcome
-    },
-  )
+  tested claim same as plain_outcomes
+
+  var swings = Pipeline(toy), reports = List<Report>()
+  for index, start in starts {
+    swings.release(index, start)
+    if (index + 1) % queue_size == 0 { swings.run(edit reports) }
+  }
+
+  swings.finish(edit reports)
+  var outcomes = List<Outcome?>.filled(starts.size, none)
+  for report in reports {
+    expect outcomes[report.index] is none
+    outcomes[report.index] = report.outcome
+  }
 
   outcomes.map(outcome => outcome else panic("every swing is reported"))
 }

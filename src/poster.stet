@@ -1,8 +1,8 @@
 // Turns a desk and a view of it into a PNG, and a legend of who won.
 import parallel
-import ./desk { Desk }
+import ./desk { Desk, Report }
 import ./palette
-import ./pipeline
+import ./pipeline { Pipeline }
 import ./plain
 import ./png
 import ./view { View }
@@ -86,17 +86,22 @@ fn paint_plainly(toy: Desk, view: View, first: Int, edit inks: [u8]) {
   }
 }
 
-fn paint_side_by_side(toy: Desk, view: View, first: Int, edit inks: [u8]) {
+simd fn paint_side_by_side(toy: Desk, view: View, first: Int, edit inks: [u8]) {
   require 0 <= first < view.pixel_count(), inks.size <= view.pixel_count() - first
   tested claim same as paint_plainly
 
-  var scan = view.scan_from(first)
-  pipeline.follow(
-    toy,
-    inks.size,
-    () => scan.next(),
-    (i, outcome) => { inks[i] = palette.ink(outcome, toy.friction) },
-  )
+  var scan = view.scan_from(first), swings = Pipeline(toy), reports = List<Report>()
+  var released: Size = 0
+  while released < inks.size {
+    end = min(released + pipeline.queue_size, inks.size)
+    for index in released..end { swings.release(index, scan.next()) }
+    released = end
+    reports.clear()
+    if released < inks.size { swings.run(edit reports) } else { swings.finish(edit reports) }
+    for report in reports {
+      inks[report.index] = palette.ink(report.outcome, toy.friction)
+    }
+  }
 }
 
 fn Tally.of(inks: [u8], magnets: desk.MagnetCount) -> Tally {
