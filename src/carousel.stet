@@ -413,17 +413,14 @@ inline fn Pull.add_to(self, edit pull_x: Floats, edit pull_y: Floats) {
 }
 
 inline fn Row.freeze_settled(edit self, nearest: Floats) {
-  claim identical(self, Row { ..old self, time_step: @time_step, steps: @steps })
+  claim identical(self, Row { ..old self, time_step: @time_step })
   claim every k in 0..row_size {
-    if (old @steps)[k] < u32.max_value() {
-      identical(@seat(k), (old self).seat(k).frozen_if(nearest[k] < 0.01))
-    }
+    identical(@seat(k), (old self).seat(k).frozen_if(nearest[k] < 0.01))
   }
 
   for k in 0..row_size {
     is_slow = @vx[k].mul_add(@vx[k], @vy[k] * @vy[k]) < desk.slow_squared
     @time_step[k] = if is_slow & (nearest[k] < desk.close_squared) { 0.0 } else { @time_step[k] }
-    @steps[k] = count_step(@steps[k], @time_step[k])
   }
 }
 
@@ -433,9 +430,10 @@ inline fn count_step(steps: u32, time_step: F32) -> u32 {
 }
 
 inline fn Row.move(edit self, pull_x: Floats, pull_y: Floats, speed_kept: F32) {
-  claim identical(self, Row { ..old self, x: @x, y: @y, vx: @vx, vy: @vy })
+  claim identical(self, Row { ..old self, x: @x, y: @y, vx: @vx, vy: @vy, steps: @steps })
   claim every k in 0..row_size {
-    identical(@seat(k), (old self).seat(k).pushed(Point { x: pull_x[k], y: pull_y[k] }, speed_kept))
+    (before, pull) = ((old self).seat(k), Point { x: pull_x[k], y: pull_y[k] })
+    if before.steps < u32.max_value() { identical(@seat(k), before.pushed(pull, speed_kept)) }
   }
 
   for k in 0..row_size {
@@ -443,5 +441,6 @@ inline fn Row.move(edit self, pull_x: Floats, pull_y: Floats, speed_kept: F32) {
     @vy[k] = @y[k].mul_add(desk.gravity_kick, @vy[k].mul_add(speed_kept, pull_y[k]))
     @x[k] = @vx[k].mul_add(@time_step[k], @x[k])
     @y[k] = @vy[k].mul_add(@time_step[k], @y[k])
+    @steps[k] = count_step(@steps[k], @time_step[k])
   }
 }

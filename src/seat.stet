@@ -11,17 +11,17 @@ pub const max_age = 19
 
 pub spec data Seat { bob: Bob, time_step: F32, steps: Int }
 
-// The first half of a step freezes a bob that has settled, or else counts the step.
+// The first half of a step freezes a bob that has settled.
 pub spec fn Seat.checked(self, toy: Desk) -> Seat {
   @frozen_if(closest(@bob.x, @bob.y, toy.magnets, toy.magnets.size) is not none)
 }
 
 pub spec fn Seat.frozen_if(self, is_close: Bool) -> Seat {
   time_step = if model.is_slow(@bob) and is_close { 0.0 } else { @time_step }
-  Seat { bob: @bob, time_step, steps: if time_step == 0.0 { @steps } else { @steps + 1 } }
+  Seat { bob: @bob, time_step, steps: @steps }
 }
 
-// The second half moves the bob. Even a frozen one's speed changes.
+// The second half moves the bob, and counts the step. Even a frozen one's speed changes.
 pub spec fn Seat.moved(self, toy: Desk) -> Seat {
   @pushed(pull_of(@bob.x, @bob.y, toy.magnets, toy.magnets.size), model.speed_kept(toy))
 }
@@ -30,7 +30,7 @@ pub spec fn Seat.pushed(self, pull: Point, speed_kept: F32) -> Seat {
   vx = @bob.x.mul_add(-0.02, @bob.vx.mul_add(speed_kept, pull.x))
   vy = @bob.y.mul_add(-0.02, @bob.vy.mul_add(speed_kept, pull.y))
   bob = Bob { x: vx.mul_add(@time_step, @bob.x), y: vy.mul_add(@time_step, @bob.y), vx, vy }
-  Seat { bob, time_step: @time_step, steps: @steps }
+  Seat { bob, time_step: @time_step, steps: if @time_step == 0.0 { @steps } else { @steps + 1 } }
 }
 
 pub spec fn Seat.fate(self, toy: Desk) -> Outcome {

@@ -103,6 +103,7 @@ spec fn Row.lane_is_sound(self, k: masks.Lane16, toy: Desk, is_mid_step: Bool, a
       if is_mid_step {
         @seat(k).moved(toy).is_on_course(toy, due.outcome, age + 1)
           and seat.can_weigh(@x[k], @y[k], toy.magnets[0])
+          and @steps[k] < u32.max_value()
       } else {
         @seat(k).is_on_course(toy, due.outcome, age)
       }

@@ -70,19 +70,11 @@ spec fn is_nearest(nearest: F32, x: F32, y: F32, magnets: desk.Magnets, count: I
 }
 
 spec fn Row.is_checked(self, before: Row, toy: Desk) -> Bool {
-  identical(self, Row {
-    ..before,
-    time_step: @time_step,
-    steps: @steps,
-    pulls: @pulls,
-    rough_inverse: @rough_inverse,
-  })
-    and every k in 0..row_size {
-      if before.steps[k] < u32.max_value()
-          and not model.gap_squared(@x[k], @y[k], toy.magnets[0]).is_nan() {
-        identical(@seat(k), before.seat(k).checked(toy))
-      }
+  @has_swings_of(Row { ..before, time_step: @time_step }) and every k in 0..row_size {
+    if not model.gap_squared(@x[k], @y[k], toy.magnets[0]).is_nan() {
+      identical(@seat(k), before.seat(k).checked(toy))
     }
+  }
 }
 
 // The second and third stages
@@ -137,9 +129,12 @@ spec fn Row.adds_up_to(self, pull_x: Floats, pull_y: Floats, toy: Desk, count: I
 }
 
 spec fn Row.is_moved(self, before: Row, toy: Desk) -> Bool {
-  identical(self, Row { ..before, x: @x, y: @y, vx: @vx, vy: @vy }) and every k in 0..row_size {
-    if before.has_true_pulls(k, toy) { identical(@seat(k), before.seat(k).moved(toy)) }
-  }
+  identical(self, Row { ..before, x: @x, y: @y, vx: @vx, vy: @vy, steps: @steps })
+    and every k in 0..row_size {
+      if before.has_true_pulls(k, toy) and before.steps[k] < u32.max_value() {
+        identical(@seat(k), before.seat(k).moved(toy))
+      }
+    }
 }
 
 // The magnets
