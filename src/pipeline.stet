@@ -2,6 +2,10 @@
 import ./desk { Desk, MagnetIndex, Magnets, Point, Report }
 import ./lanes { Swing }
 import ./carousel { Ending, Carousel, Start, is_in_range }
+import ./model
+import ./plain
+import ./seat
+import ./weights
 
 // Swings are best released and reported this many at a time, which keeps that work out of the
 // carousel's way.
@@ -17,14 +21,56 @@ pub type Pipeline {
   endings: List<Ending> = [],
   leftovers: List<Swing> = [],
 }
+  claim @bobs.is_sound()
+  claim if @magnets_in_range { seat.are_in_range(@bobs.toy.magnets) } else { @waiting.is_empty() }
+
+pub spec fn Pipeline.toy(self) -> Desk { @bobs.toy }
+
+// How many of the swings in it have to end in this report.
+pub spec fn Pipeline.owes(self, report: Report) -> Int {
+  claim result >= 0
+
+  @bobs.owes(report)
+    + carousel.owed_by(@waiting, @endings, @bobs.toy, report)
+    + @leftovers.count(swing => swing.due(@bobs.toy) == report)
+}
+
+// It has reported only what it owed, and still owes the rest.
+pub spec fn Pipeline.has_paid(
+  self,
+  before: Pipeline,
+  reports_before: [Report],
+  reports: [Report],
+) -> Bool {
+  identical(@toy(), before.toy())
+    and if weights.are_exact() {
+      every report: Report {
+        @owes(report) + reports.count_of(report)
+          == before.owes(report) + reports_before.count_of(report)
+      }
+    }
+}
 
 pub fn Pipeline.new(toy: Desk) -> Pipeline {
+  claim identical(result.toy(), toy) and every report: Report { result.owes(report) == 0 }
+
   magnets_in_range = toy.magnets.all(magnet => is_in_range(magnet.x, magnet.y))
-  Pipeline { bobs: Carousel(toy), magnets_in_range }
+  bobs = Carousel(toy)
+  proof carousel.owes_nothing_when_empty(bobs)
+  Pipeline { bobs, magnets_in_range }
 }
 
 // Adds a swing, which `run` or `finish` will report under this index.
 pub inline fn Pipeline.release(edit self, index: Size, start: Point) {
+  // It owes one more report, with the plain version's winner and step count.
+  spec due = Report { index, outcome: plain.swing((old self).toy(), start) }
+  claim every report: Report {
+    @owes(report) == (old self).owes(report) + Int(report == due)
+  }
+
+  claim identical(@toy(), (old self).toy())
+
+  proof model.fate_is_plain(@toy(), start)
   if @magnets_in_range and is_in_range(start.x, start.y) {
     @waiting.push(Start { index, x: start.x, y: start.y })
   } else {
@@ -35,28 +81,67 @@ pub inline fn Pipeline.release(edit self, index: Size, start: Point) {
 // Runs until it needs more swings, and reports those that have ended, in any order. Call it from a
 // `simd fn`, since by itself it gets no version for AVX-512, and is 3% slower.
 pub inline fn Pipeline.run(edit self, edit reports: List<Report>) {
-  while @waiting.size >= carousel.row_size { @advance() }
+  claim @has_paid(old self, old reports, reports)
+
+  while @waiting.size >= carousel.row_size {
+    invariant @has_paid(old self, [], [])
+
+    @advance()
+  }
+
   @report_endings(edit reports)
   if @leftovers.size >= max_leftovers { @report_leftovers(edit reports) }
 }
 
 // Reports all the swings that are left.
 pub simd fn Pipeline.finish(edit self, edit reports: List<Report>) {
-  while not @waiting.is_empty() { @advance() }
+  claim @has_paid(old self, old reports, reports)
+  claim every report: Report { @owes(report) == 0 }
+
+  while not @waiting.is_empty() {
+    invariant @has_paid(old self, [], [])
+
+    @advance()
+  }
 
   // A carousel takes as long half empty as full, so the last swings are left to fewer lanes.
-  for _ in 0..carousel.row_count { @advance() }
+  for emptied in 0..carousel.row_count {
+    invariant @has_paid(old self, [], []) and @waiting.is_empty() and @bobs.has_empty_rows(emptied)
+
+    @advance()
+  }
+
+  proof carousel.owes_nothing_when_empty(@bobs)
   @report_endings(edit reports)
   @report_leftovers(edit reports)
 }
 
-inline fn Pipeline.advance(edit self) { @bobs.advance(edit @waiting, edit @endings) }
+inline fn Pipeline.advance(edit self) {
+  claim @has_paid(old self, [], []) and @waiting.size <= old @waiting.size
+  claim every count in 0..carousel.row_count {
+    if (old @waiting).is_empty() and (old @bobs).has_empty_rows(count) {
+      @bobs.has_empty_rows(count + 1)
+    }
+  }
+
+  @bobs.advance(edit @waiting, edit @endings)
+}
 
 // Reports each swing that's over, and adds the rest to the leftovers.
 inline fn Pipeline.report_endings(edit self, edit reports: List<Report>) {
+  claim @has_paid(old self, old reports, reports)
+  claim @endings.is_empty()
+
   toy = @bobs.toy
   spots = Spots.of(toy.magnets)
-  for ending in @endings {
+  for done, ending in @endings {
+    invariant every report: Report {
+      @leftovers.count(swing => swing.due(toy) == report) + reports.count_of(report)
+        == (old @leftovers).count(swing => swing.due(toy) == report)
+          + (old reports).count_of(report)
+          + @endings[..done].count(each => each.due(toy) == report)
+    }
+
     Ending { index, x, y, vx, vy, steps, .. } = ending
     if steps > toy.max_steps {
       reports.push(Report { index, outcome: :unsettled })
@@ -71,25 +156,42 @@ inline fn Pipeline.report_endings(edit self, edit reports: List<Report>) {
 }
 
 fn Pipeline.report_leftovers(edit self, edit reports: List<Report>) {
+  claim @has_paid(old self, old reports, reports)
+  claim @leftovers.is_empty()
+
   reports.append(lanes.finish_all(@bobs.toy, @leftovers))
   @leftovers.clear()
 }
 
-// The magnets, laid out so that one vector holds them all. Spare places are infinitely far away.
+// The magnets, laid out so that one vector holds them all.
 type Spots { x: [F32; desk.max_magnets], y: [F32; desk.max_magnets], magnets: read Magnets }
+  claim every m, magnet in @magnets { identical(@x[m], magnet.x) and identical(@y[m], magnet.y) }
 
 fn Spots.of(magnets: Magnets) -> Spots {
-  var x = [F32.infinity(); desk.max_magnets], y = [F32.infinity(); desk.max_magnets]
+  claim identical(result.magnets, magnets)
+
+  var x = [F32(0); desk.max_magnets], y = [F32(0); desk.max_magnets]
   for m, magnet in magnets { (x[m], y[m]) = (magnet.x, magnet.y) }
   Spots { x, y, magnets }
 }
 
 // The winner for a bob that froze here. It's rarely close to more than one magnet.
 inline fn Spots.winner_at(self, x: F32, y: F32) -> MagnetIndex {
+  claim model.closest(x, y, @magnets, @magnets.size) == result
+
   var close: u32 = 0
   for m in 0..desk.max_magnets {
+    invariant every k in 0..32 {
+      has_bit32(close, k) == (k < m and model.is_close(x, y, Point { x: @x[k], y: @y[k] }))
+    }
+
     (dx, dy) = (@x[m] - x, @y[m] - y)
     close |= if dx.mul_add(dx, dy * dy) < desk.close_squared { u32(1) << m } else { 0 }
+  }
+
+  close &= (u32(1) << @magnets.size) - 1  // The spare places don't count.
+  prove every k in 0..32 {
+    has_bit32(close, k) == (k < @magnets.size and model.is_close(x, y, @magnets[k]))
   }
 
   if close.is_power_of_two() { return close.trailing_zeros() }
