@@ -6,6 +6,7 @@ import ./pipeline { Pipeline }
 import ./plain
 import ./png
 import ./view { View }
+import ./weights
 
 // This many pixels are worked out and then written, so memory doesn't grow with the poster.
 const usual_batch_size = 1 << 19
@@ -80,6 +81,7 @@ fn Poster.paint(self, first: Int, edit inks: [u8]) {
 
 fn paint_plainly(toy: Desk, view: View, first: Int, edit inks: [u8]) {
   require 0 <= first < view.pixel_count(), inks.size <= view.pixel_count() - first
+  claim are_right(inks, toy, view, first)
 
   for i, edit ink in inks {
     ink = palette.ink(plain.swing(toy, view.release_point(first + i)), toy.friction)
@@ -88,19 +90,75 @@ fn paint_plainly(toy: Desk, view: View, first: Int, edit inks: [u8]) {
 
 simd fn paint_side_by_side(toy: Desk, view: View, first: Int, edit inks: [u8]) {
   require 0 <= first < view.pixel_count(), inks.size <= view.pixel_count() - first
+  claim if weights.are_exact() { are_right(inks, toy, view, first) }
+
+  // This also says that it returns, and doesn't depend on the weights.
   tested claim same as paint_plainly
 
   var scan = view.scan_from(first), swings = Pipeline(toy), reports = List<Report>()
   var released: Size = 0
   while released < inks.size {
+    invariant scan.is_at(view, first + released) and identical(swings.toy(), toy)
+    invariant is_painting(swings, [], inks, toy, view, first, released)
+    invariant if released >= inks.size {
+      every report: Report { swings.owes(report) == 0 }
+    }
+
     end = min(released + pipeline.queue_size, inks.size)
-    for index in released..end { swings.release(index, scan.next()) }
+    for index in released..end {
+      invariant scan.is_at(view, first + index) and identical(swings.toy(), toy)
+      invariant is_painting(swings, [], inks, toy, view, first, index)
+
+      swings.release(index, scan.next())
+    }
+
     released = end
     reports.clear()
     if released < inks.size { swings.run(edit reports) } else { swings.finish(edit reports) }
-    for report in reports {
+    for done, report in reports {
+      invariant is_painting(swings, reports[done..], inks, toy, view, first, released)
+
       inks[report.index] = palette.ink(report.outcome, toy.friction)
     }
+  }
+}
+
+// Each of these pixels, from `first` on, has the ink of its own swing in the plain version.
+spec fn are_right(inks: [u8], toy: Desk, view: View, first: Int) -> Bool {
+  every i in 0..inks.size {
+    inks[i] == palette.ink(outcome_at(toy, view, first + i), toy.friction)
+  }
+}
+
+spec fn outcome_at(toy: Desk, view: View, pixel: Int) -> desk.Outcome {
+  if 0 <= pixel < view.pixel_count() {
+    plain.swing(toy, view.release_point(pixel))
+  } else {
+    :unsettled
+  }
+}
+
+// Each report that's still to come is right, and each released pixel is right or has one to come.
+spec fn is_painting(
+  swings: Pipeline,
+  reports: [Report],
+  inks: [u8],
+  toy: Desk,
+  view: View,
+  first: Int,
+  released: Size,
+) -> Bool {
+  if weights.are_exact() {
+    (every report: Report {
+      if swings.owes(report) + reports.count_of(report) > 0 {
+        report.outcome == outcome_at(toy, view, first + report.index)
+      }
+    })
+      and every index in 0..released {
+        due = Report { index, outcome: outcome_at(toy, view, first + index) }
+        swings.owes(due) + reports.count_of(due) > 0
+          or inks.get(index) == palette.ink(due.outcome, toy.friction)
+      }
   }
 }
 
