@@ -6,6 +6,9 @@ import ./png
 import ./poster { Poster, Tally }
 import ./view { View }
 
+// That call replaces a file whole or not at all, so a run that fails leaves the old poster.
+claim never uses files except [io.save_or_print]
+
 // Makes a PNG poster that colors each release point of a desk pendulum by the magnet that it
 // settles over. Longer swings are darker, and those that never settle are white.
 data Options {
@@ -28,6 +31,8 @@ Options is cli.Cli {
 }
 
 fn Options.poster(self) -> Poster {
+  claim (result.method is :one_at_a_time) == @plain
+
   magnets: desk.Magnets = if @placed.is_empty() { desk.ring(@magnets else 3) } else { @placed }
   Poster {
     toy: Desk { magnets, friction: @friction, max_steps: @steps },

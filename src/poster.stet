@@ -49,8 +49,13 @@ pub fn Poster.draw<E>(self, write: fn([u8]) fails E, batch_size: Size = usual_ba
 }
 
 fn jobs_of(start: Int, end: Int, width: png.Side) -> List<Job> {
+  proved require 0 <= start <= end
+  claim cover(result, start, end)
+
   var jobs = List<Job>(), first = start
   while first < end {
+    invariant cover(jobs, start, first) and first <= end
+
     var size = ((end - first) / job_share).clamp(min_job_size, max_job_size)
 
     // A job compresses only its whole rows, so it stops at the end of one if it can.
@@ -63,6 +68,13 @@ fn jobs_of(start: Int, end: Int, width: png.Side) -> List<Job> {
   jobs
 }
 
+// The jobs go from `start` to `end` with no gap or overlap, and each fits in a core's buffer.
+spec fn cover(jobs: [Job], start: Int, end: Int) -> Bool {
+  (jobs.first()?.first else end) == start and every i, job in jobs {
+    0 < job.size <= max_job_size and job.first + job.size == (jobs.get(i + 1)?.first else end)
+  }
+}
+
 fn Poster.run(self, job: Job, edit stretch: png.Stretch) -> Tally {
   var room = [u8(0); max_job_size]
   edit inks = room[..job.size]
@@ -73,6 +85,12 @@ fn Poster.run(self, job: Job, edit stretch: png.Stretch) -> Tally {
 
 // Fills `inks` with the pixels from `first` on.
 fn Poster.paint(self, first: Int, edit inks: [u8]) {
+  claim if weights.are_exact() { are_right(inks, @toy, @view, first) }
+
+  // The two make the same pixels, so no test would see the wrong one being used.
+  claim if @method is :one_at_a_time { paint_side_by_side never called }
+  claim if @method is :side_by_side { paint_plainly never called }
+
   match @method {
     :side_by_side => paint_side_by_side(@toy, @view, first, edit inks)
     :one_at_a_time => paint_plainly(@toy, @view, first, edit inks)

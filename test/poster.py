@@ -1,5 +1,6 @@
 #!/usr/bin/env python3
 # Runs the built program, $PROGRAM, and reads its posters with Python's zlib.
+import itertools
 import os
 import struct
 import subprocess
@@ -57,6 +58,16 @@ def test_real_vector_instructions_match_the_plain_version():
         assert run("-", *options.split()) == run("-", "--plain", *options.split()), options
 
 
+def test_every_copy_of_the_vector_loop_matches_the_plain_version():
+    # There's one for each number of magnets, for those that are level in pairs and those that aren't.
+    for count, is_level in itertools.product(range(1, 9), [True, False]):
+        options = ["--width", "64", "--height", "48", "--friction", "0.3", "--steps", "800"]
+        for m in range(count):
+            height = min(m, count - m) if is_level else 3 * m % 8
+            options += ["--magnet", f"{0.3 * m * (-1) ** m:.1f},{0.2 * height - 0.3:.1f}"]
+        assert run("-", *options) == run("-", "--plain", *options), options
+
+
 def test_cores_make_no_difference():
     assert run("-", STET_CORES="1") == run("-", STET_CORES="3") == run("-")
 
@@ -69,7 +80,26 @@ def test_a_large_poster_holds_a_small_one():
     assert [row[1::3] for row in large[1::3]] == small
 
 
+def test_a_row_or_a_column_that_is_longer_than_a_batch():
+    # Pixels are 0.000006 apart, so with no steps each magnet wins the 33,333 or so that are nearest.
+    size, red, yellow = 600_000, (255, 92, 70), (255, 214, 92)
+    for shape in [
+        f"--width {size} --height 1 --magnet -1,0 --magnet 1.35,0",
+        f"--width 1 --height {size} --magnet 0,1 --magnet 0,-1.35",
+    ]:
+        command = [os.environ["PROGRAM"], "-", "--steps", "0", "--zoom", "1000000", *shape.split()]
+        done = subprocess.run(command, capture_output=True, check=True)
+        pixels = itertools.chain.from_iterable(read_png(done.stdout))
+        runs = [(color, len(list(same))) for color, same in itertools.groupby(pixels)]
+
+        # The yellow ones cross from the first batch into the second.
+        assert runs == [(WHITE, 116_667), (red, 33_333), (WHITE, 358_333), (yellow, 33_334), (WHITE, 58_333)], runs
+        assert [line.split()[1] for line in done.stderr.splitlines()] == [b"5.56%", b"5.56%", b"88.89%"]
+
+
 test_the_usual_poster()
 test_real_vector_instructions_match_the_plain_version()
+test_every_copy_of_the_vector_loop_matches_the_plain_version()
 test_cores_make_no_difference()
 test_a_large_poster_holds_a_small_one()
+test_a_row_or_a_column_that_is_longer_than_a_batch()
