@@ -113,13 +113,11 @@ pub inline fn Carousel.advance(edit self, edit waiting: List<Start>, edit ending
   lane_bits = if waiting.is_empty() { u16.max_value() } else { @next_to_end }
   proof may_end_more(@rows[row_at(@head + 1)], @toy, @next_to_end, lane_bits)
   @rows[row_at(@head + 1)].replace(lane_bits, edit waiting, edit endings, proof_only(@toy))
-  spec refilled = @rows
 
   // The next row's lanes are chosen now, so that the branches on them don't hold up the ticks.
   @next_to_end = @rows[row_at(@head + 2)].ended_lanes(@step_limit)
   proof passes_the_turn(old @rows, @rows, @toy, @head, old @next_to_end, @next_to_end)
   @run_any_burst()
-  proof owe_the_same(refilled, @rows)
   @head = row_at(@head + burst_steps)
 }
 
@@ -178,18 +176,14 @@ inline fn Row.replace(
   var left = u32(lane_bits)
   while left != 0 {
     invariant @is_sound(toy, burst_steps, left) and waiting.size <= before.waiting.size
-    invariant Handover { row: self, waiting, endings }.keeps(before, toy)
     invariant if before.waiting.is_empty() and lane_bits == u16.max_value() {
       every k in 0..row_size { has_bit32(left, k) or @due[k] is none }
     }
 
-    spec overdue = left
     proof lanes.lowest_bit(left)
     k = left.trailing_zeros()
     left &= left - 1
-    spec row = self
     @replace_lane(k, edit waiting, edit endings, toy)
-    proof renews_one_lane(row, self, toy, k, overdue, left)
   }
 }
 
@@ -253,13 +247,12 @@ inline fn Carousel.run_ticks<n>(edit self, shares_y: Bool) {
   speed_kept = @speed_kept
   var magnet_x = [zeros; n], magnet_y = [zeros; n]
   for m in 0..n {
-    invariant are_copies(magnet_x, magnet_y, @toy.magnets, m)
-
     magnet_x[m] = [@toy.magnets[m].x; row_size]
     magnet_y[m] = [@toy.magnets[m].y; row_size]
   }
 
   for tick in @head..@head + burst_steps {
+    // Each row has had just the stages that its clock calls for.
     invariant @is_in_burst(tick - @head) and @holds_the_swings_of(old self)
 
     spec before = @rows

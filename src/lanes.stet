@@ -149,11 +149,6 @@ inline fn Lanes.pulls(self, magnets: Magnets) -> Pulls {
     }
 
     for k in 0..lane_count {
-      spec now = Pulls { pull_x, pull_y, nearest }
-
-      invariant every j in 0..k { now.are_of(self, j, magnets, m + 1) }
-      invariant every j in k..lane_count { now.are_of(self, j, magnets, m) }
-
       dx = magnet.x - @x[k]
       dy = magnet.y - @y[k]
       distance = dx.mul_add(dx, dy * dy)

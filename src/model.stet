@@ -136,6 +136,8 @@ pub proof fn fate_is_plain(toy: Desk, start: Point) {
   claim fate(toy, Bob { x: start.x, y: start.y }, 0) == plain.swing(toy, start)
 
   fate_keeps_the_rules(toy, start, 0)
+
+  // The plain version keeps them too.
   has_one_outcome(toy, start, fate(toy, bob_after(toy, start, 0), 0), plain.swing(toy, start))
 }
 

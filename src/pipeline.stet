@@ -56,7 +56,6 @@ pub fn Pipeline.new(toy: Desk) -> Pipeline {
 
   magnets_in_range = toy.magnets.all(magnet => is_in_range(magnet.x, magnet.y))
   bobs = Carousel(toy)
-  proof carousel.owes_nothing_when_empty(bobs)
   Pipeline { bobs, magnets_in_range }
 }
 
@@ -83,11 +82,7 @@ pub inline fn Pipeline.release(edit self, index: Size, start: Point) {
 pub inline fn Pipeline.run(edit self, edit reports: List<Report>) {
   claim @has_paid(old self, old reports, reports)
 
-  while @waiting.size >= carousel.row_size {
-    invariant @has_paid(old self, [], [])
-
-    @advance()
-  }
+  while @waiting.size >= carousel.row_size { @advance() }
 
   @report_endings(edit reports)
   if @leftovers.size >= max_leftovers { @report_leftovers(edit reports) }
@@ -98,11 +93,7 @@ pub simd fn Pipeline.finish(edit self, edit reports: List<Report>) {
   claim @has_paid(old self, old reports, reports)
   claim every report: Report { @owes(report) == 0 }
 
-  while not @waiting.is_empty() {
-    invariant @has_paid(old self, [], [])
-
-    @advance()
-  }
+  while not @waiting.is_empty() { @advance() }
 
   // A carousel takes as long half empty as full, so the last swings are left to fewer lanes.
   for emptied in 0..carousel.row_count {
@@ -181,10 +172,6 @@ inline fn Spots.winner_at(self, x: F32, y: F32) -> MagnetIndex {
 
   var close: u32 = 0
   for m in 0..desk.max_magnets {
-    invariant every k in 0..32 {
-      has_bit32(close, k) == (k < m and model.is_close(x, y, Point { x: @x[k], y: @y[k] }))
-    }
-
     (dx, dy) = (@x[m] - x, @y[m] - y)
     close |= if dx.mul_add(dx, dy * dy) < desk.close_squared { u32(1) << m } else { 0 }
   }

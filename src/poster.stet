@@ -54,8 +54,6 @@ fn jobs_of(start: Int, end: Int, width: png.Side) -> List<Job> {
 
   var jobs = List<Job>(), first = start
   while first < end {
-    invariant cover(jobs, start, first) and first <= end
-
     var size = ((end - first) / job_share).clamp(min_job_size, max_job_size)
 
     // A job compresses only its whole rows, so it stops at the end of one if it can.

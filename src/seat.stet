@@ -72,15 +72,11 @@ pub proof fn stays_on_course(toy: Desk, seat: Seat, outcome: Outcome, age: Int) 
   claim not gap_squared(seat.bob.x, seat.bob.y, toy.magnets[0]).is_nan()
 
   (checked, next) = (seat.checked(toy), seat.checked(toy).moved(toy))
-  unfold seat.is_on_course(toy, outcome, age)
-  prove 1e6 <= bound_at(age) <= 6.5e6
   one_pull_is_small(seat.bob.x, seat.bob.y, toy.magnets[0])
   grows_slowly(toy, checked, bound_at(age), bound_at(age + 1))
   if checked.time_step == 0.0 {
     frozen_stays_put(toy, checked)
     same_place_same_winner(seat.bob, next.bob, toy.magnets, toy.magnets.size)
-  } else {
-    prove identical(next.bob, model.step(toy, seat.bob))
   }
 
   prove next.fate(toy) == seat.fate(toy)
@@ -105,7 +101,6 @@ proof fn same_place_same_winner(a: Bob, b: Bob, magnets: Magnets, count: Int) {
   if count == 0 { return }
   same_place_same_winner(a, b, magnets, count - 1)
   same_place_same_gap(a, b, magnets[count - 1])
-  if closest(a.x, a.y, magnets, count - 1) is some(m) { same_place_same_gap(a, b, magnets[m]) }
 }
 
 proof fn same_place_same_gap(a: Bob, b: Bob, magnet: Point) {

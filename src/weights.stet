@@ -47,7 +47,5 @@ pub proof fn is_the_quotient(reach_squared: F32) {
     0.02 / reach_squared,
   )
 
-  unfold are_exact()
-  prove is_exact(reach_squared)
   prove 0.02 / reach_squared > 0.0
 }

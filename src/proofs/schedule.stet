@@ -127,7 +127,6 @@ proof fn ticks_keep_rows_sound(
 
   claim are_sound(after, toy, tested, overdue, tick + 1 - head) and have_same_dues(before, after)
 
-  unfold are_sound(before, toy, tested, overdue, tick - head)
   prove every r in 0..row_count {
     after[r].is_sound(
       toy,
@@ -136,7 +135,6 @@ proof fn ticks_keep_rows_sound(
     ) and identical(after[r].due, before[r].due)
   } by {
     clock = burst_steps * lag_of(r, tested) + tick - head
-    prove lag_of(r, tick) == lag_of(2, clock)
     tick_keeps_row_sound(before[r], after[r], toy, clock, if r == tested { overdue } else { 0 })
   }
 }
@@ -147,10 +145,6 @@ proof fn tick_keeps_row_sound(before: Row, after: Row, toy: Desk, clock: Int, ov
   claim after.is_sound(toy, clock + 1, overdue) and identical(after.due, before.due)
 
   lag = lag_of(2, clock)
-  unfold before.is_sound(toy, clock, overdue)
-  unfold after.is_sound(toy, clock + 1, overdue)
-  unfold after.follows(before, toy, lag)
-  zero_has_no_bits()
   if lag == 0 {
     prove every k in 0..row_size {
       after.lane_is_sound(k, toy, true, age_of(k, clock, overdue))
@@ -185,7 +179,6 @@ proof fn ends_a_step(before: Row, after: Row, toy: Desk, k: masks.Lane16, age: I
 
   if before.due[k] is not none and weights.are_exact() {
     weights.is_the_quotient(before.pulls[0].reach_squared[k])
-    prove before.has_true_pulls(k, toy)
   }
 }
 
@@ -228,24 +221,6 @@ proof fn may_end_more(row: Row, toy: Desk, overdue: u32, more: u32) {
   claim row.is_sound(toy, burst_steps, more)
 
   unfold row.is_sound(toy, burst_steps, overdue)
-  prove every k in 0..row_size { has_bit32(0xffff, k) }
-  prove every k in 0..row_size { row.lane_is_sound(k, toy, false, seat.max_age) }
-}
-
-proof fn renews_one_lane(
-  before: Row,
-  after: Row,
-  toy: Desk,
-  lane: masks.Lane16,
-  overdue: u32,
-  left: u32,
-) {
-  require before.is_sound(toy, burst_steps, overdue), after.differs_only_at(lane, before)
-  require after.lane_is_sound(lane, toy, false, burst_steps / row_count)
-  require every k in 0..32 { has_bit32(left, k) == (has_bit32(overdue, k) and k != lane) }
-  claim after.is_sound(toy, burst_steps, left)
-
-  unfold before.is_sound(toy, burst_steps, overdue)
 }
 
 proof fn passes_the_turn(
@@ -267,9 +242,6 @@ proof fn passes_the_turn(
 
   claim are_sound(after, toy, tested, overdue, 0)
 
-  unfold are_sound(before, toy, refilled, ended, burst_steps)
-  prove every r in 0..row_count { r == tested or lag_of(r, tested) == lag_of(r, refilled) + 1 }
-  prove lag_of(tested, refilled) == row_count - 1
   restarts_the_clock(after[tested], toy, overdue)
 }
 
@@ -277,16 +249,6 @@ proof fn restarts_the_clock(row: Row, toy: Desk, overdue: u16) {
   require row.is_sound(toy, burst_steps * row_count, 0)
   require every k in 0..row_size { has_bit(overdue, k) or row.may_go_on(k, max_counted_steps) }
   claim row.is_sound(toy, 0, overdue)
-
-  unfold row.is_sound(toy, burst_steps * row_count, 0)
-  zero_has_no_bits()
-  prove every k in 0..row_size { has_bit32(overdue, k) == has_bit(overdue, k) }
-  prove every k in 0..row_size { row.lane_is_sound(k, toy, false, age_of(k, 0, overdue)) }
-}
-
-proof fn owe_the_same(before: Rows, after: Rows) {
-  require have_same_dues(before, after)
-  claim every report: Report { owed_by_rows(after, report) == owed_by_rows(before, report) }
 }
 
 pub proof fn owes_nothing_when_empty(bobs: Carousel) {

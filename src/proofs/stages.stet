@@ -33,9 +33,7 @@ proof fn covers_every_row(before: Rows, after: Rows, toy: Desk, tick: Size) {
     r == measured or r == estimated or r == weighed or r == moved or identical(after[r], before[r])
   }
 
-  claim every r in 0..row_count { after[r].follows(before[r], toy, lag_of(r, tick)) } by {
-    cases lag_of(r, tick)
-  }
+  claim every r in 0..row_count { after[r].follows(before[r], toy, lag_of(r, tick)) }
 }
 
 spec fn Row.seat(self, k: masks.Lane16) -> Seat {
