@@ -64,3 +64,15 @@ pub fn swing(toy: Desk, start: Point) -> Outcome {
     steps += 1
   }
 }
+
+// The limit only cuts swings off. Any limit that a swing fits in gives it the same winner.
+pub proof fn limit_never_changes_a_winner(toy: Desk, start: Point, other_limit: u32) {
+  spec other = Desk { ..toy, max_steps: other_limit }
+  claim if swing(toy, start) is :settled(winner, steps) {
+    swing(other, start) == if steps <= other_limit { :settled(winner, steps) } else { :unsettled }
+  }
+
+  prove every n in 0..=Int(u32.max_value()) {
+    identical(model.bob_after(toy, start, n), model.bob_after(other, start, n))
+  }
+}
