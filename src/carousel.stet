@@ -140,6 +140,7 @@ inline fn Carousel.run_any_burst(edit self) {
 // The carousel only takes magnets and bobs whose numbers are below a million, and looks again after
 // each burst. By then they can't be 10 times as large, so every reach_squared is in the range that
 // weights.stet needs. Every speed is finite too, so a time step of 0 does freeze a bob.
+// seat.stet proves both.
 pub inline fn is_in_range(x: F32, y: F32, vx: F32 = 0.0, vy: F32 = 0.0) -> Bool {
   (x.abs() < 1e6) & (y.abs() < 1e6) & (vx.abs() < 1e6) & (vy.abs() < 1e6)
 }

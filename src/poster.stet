@@ -108,7 +108,7 @@ simd fn paint_side_by_side(toy: Desk, view: View, first: Int, edit inks: [u8]) {
   require 0 <= first < view.pixel_count(), inks.size <= view.pixel_count() - first
   claim if weights.are_exact() { are_right(inks, toy, view, first) }
 
-  // This also says that it returns, and doesn't depend on the weights.
+  // This has no condition, and also says that the call returns.
   tested claim same as paint_plainly
 
   var scan = view.scan_from(first), swings = Pipeline(toy), reports = List<Report>()

@@ -49,6 +49,7 @@ pub spec fn Seat.is_on_course(self, toy: Desk, outcome: Outcome, age: Int) -> Bo
     and is_within(@bob, bound_at(age))
 }
 
+// A step adds about 4% at most to the largest of a bob's numbers, which is less than 300,000.
 spec fn bound_at(age: Int) -> F32 { 1e6 + 3e5 * F32(min(max(age, 0), max_age)) }
 
 spec fn is_within(bob: Bob, bound: F32) -> Bool {
