@@ -2,6 +2,7 @@
 # Runs the built program, $PROGRAM, and reads its posters with Python's zlib.
 import itertools
 import os
+import resource
 import struct
 import subprocess
 import zlib
@@ -97,9 +98,24 @@ def test_a_row_or_a_column_that_is_longer_than_a_batch():
         assert [line.split()[1] for line in done.stderr.splitlines()] == [b"5.56%", b"5.56%", b"88.89%"]
 
 
+def processor_seconds(options):
+    before = resource.getrusage(resource.RUSAGE_CHILDREN).ru_utime
+    run("-", *options.split())
+    return resource.getrusage(resource.RUSAGE_CHILDREN).ru_utime - before
+
+
+def test_magnets_in_a_row_take_no_longer_than_others():
+    # On both desks most bobs stop in the middle, away from any magnet, and use up all their steps.
+    options = "--width 64 --height 64 --friction 1 --steps 20000 --magnet -2,0"
+    in_a_row = processor_seconds(f"{options} --magnet 2,0")
+    askew = processor_seconds(f"{options} --magnet 2,0.1")
+    assert in_a_row < 4 * askew + 0.1, (in_a_row, askew)
+
+
 test_the_usual_poster()
 test_real_vector_instructions_match_the_plain_version()
 test_every_copy_of_the_vector_loop_matches_the_plain_version()
 test_cores_make_no_difference()
 test_a_large_poster_holds_a_small_one()
 test_a_row_or_a_column_that_is_longer_than_a_batch()
+test_magnets_in_a_row_take_no_longer_than_others()
