@@ -80,3 +80,36 @@ test "the steps follow the equation of motion" {
   (x, y) = exact_position(usual.magnets, start, 50.5 * 0.04)
   expect (F64(bob.x) - x).hypot(F64(bob.y) - y) < 0.02
 }
+
+// Squaring it gives less than the smallest normal float, which takes some processors 30 times as
+// long as any other product.
+fn underflows(number: F32) -> Bool { number != 0.0 and number * number < F32.smallest_normal() }
+
+type Tenths = Int where 1 <= it <= 25
+
+// A bob that stops on an axis, away from any magnet, closes in on 0 for all the steps it has left.
+test "a swing that's dying away doesn't leave the processor with numbers that underflow" (
+  a: Tenths,
+  b: Tenths,
+  friction: Tenths,
+  column: u8,
+  row: u8,
+) {
+  (p, q) = (F32(a) / 10.0, F32(b) / 10.0)
+  magnets: desk.Magnets = each(
+    [at(p, 0.0), at(-q, 0.0)],
+    [at(0.0, p), at(0.0, -q), at(0.0, 2.0)],
+    [at(p, q), at(-p, -q)],
+    [at(p, q), at(-p, q), at(p, -q), at(-p, -q)],
+  )
+  toy = Desk { ..usual, magnets, friction: 0.5 + F32(friction) / 10.0 }
+  var bob = Bob { x: F32(column) / 42.0 - 3.01, y: F32(row) / 42.0 - 2.97 }, slow_steps = 0
+  for _ in 0..6000 {
+    if bob.resting_over(magnets) is not none { break }
+    bob = bob.stepped(toy)
+    slow_steps += Int([bob.x, bob.y, bob.vx, bob.vy].any(number => underflows(number)))
+  }
+
+  // A number may pass close to 0 by chance.
+  expect slow_steps < 60
+}
