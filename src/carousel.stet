@@ -431,8 +431,8 @@ inline fn Row.move(edit self, pull_x: Floats, pull_y: Floats, speed_kept: F32) {
   }
 
   for k in 0..row_size {
-    @vx[k] = @x[k].mul_add(desk.gravity_kick, @vx[k].mul_add(speed_kept, pull_x[k]))
-    @vy[k] = @y[k].mul_add(desk.gravity_kick, @vy[k].mul_add(speed_kept, pull_y[k]))
+    @vx[k] = desk.snapped(@x[k].mul_add(desk.gravity_kick, @vx[k].mul_add(speed_kept, pull_x[k])))
+    @vy[k] = desk.snapped(@y[k].mul_add(desk.gravity_kick, @vy[k].mul_add(speed_kept, pull_y[k])))
     @x[k] = @vx[k].mul_add(@time_step[k], @x[k])
     @y[k] = @vy[k].mul_add(@time_step[k], @y[k])
     @steps[k] = count_step(@steps[k], @time_step[k])

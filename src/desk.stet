@@ -47,6 +47,12 @@ pub Point is FromText {
 // go negative, so heavy friction never throws the bob backward.
 pub fn Desk.speed_kept(self) -> F32 { 1.0 / (1.0 + @friction * time_step) }
 
+// A speed along an axis, or 0 if it's too small to matter. Otherwise a bob that stops on an axis
+// would close in on 0 for ever, through floats so small that each step takes 30 times as long.
+pub inline fn snapped(speed: F32) -> F32 {
+  if speed.abs() < 1e-15 { 0.0 } else { speed }
+}
+
 // Spaces magnets evenly around a circle of radius 1, clockwise from the top.
 pub fn ring(count: MagnetCount) -> Magnets {
   List.filled_by(count, index => {

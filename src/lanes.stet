@@ -122,8 +122,8 @@ inline fn Lanes.step(edit self, toy: Desk, speed_kept: F32) -> [u32; lane_count]
     is_slow = @vx[k].mul_add(@vx[k], @vy[k] * @vy[k]) < desk.slow_squared
     is_frozen = (is_slow & (nearest[k] < desk.close_squared)) | (@steps_left[k] == 0)
     prove is_frozen == @is_frozen(k, toy)
-    next_vx = @x[k].mul_add(desk.gravity_kick, @vx[k].mul_add(speed_kept, pull_x[k]))
-    next_vy = @y[k].mul_add(desk.gravity_kick, @vy[k].mul_add(speed_kept, pull_y[k]))
+    next_vx = desk.snapped(@x[k].mul_add(desk.gravity_kick, @vx[k].mul_add(speed_kept, pull_x[k])))
+    next_vy = desk.snapped(@y[k].mul_add(desk.gravity_kick, @vy[k].mul_add(speed_kept, pull_y[k])))
     vx[k] = if is_frozen { @vx[k] } else { next_vx }
     vy[k] = if is_frozen { @vy[k] } else { next_vy }
     x[k] = if is_frozen { @x[k] } else { next_vx.mul_add(desk.time_step, @x[k]) }

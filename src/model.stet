@@ -60,9 +60,13 @@ pub spec fn bob_after(toy: Desk, start: Point, steps: Int) -> Bob {
 // README.md's equation of motion, by semi-implicit Euler. Each 0.02 is its 0.5 times the time step.
 pub spec fn step(toy: Desk, bob: Bob) -> Bob {
   pull = pull_of(bob.x, bob.y, toy.magnets, toy.magnets.size)
-  vx = bob.x.mul_add(-0.02, bob.vx.mul_add(speed_kept(toy), pull.x))
-  vy = bob.y.mul_add(-0.02, bob.vy.mul_add(speed_kept(toy), pull.y))
+  vx = snapped(bob.x.mul_add(-0.02, bob.vx.mul_add(speed_kept(toy), pull.x)))
+  vy = snapped(bob.y.mul_add(-0.02, bob.vy.mul_add(speed_kept(toy), pull.y)))
   Bob { x: vx.mul_add(0.04, bob.x), y: vy.mul_add(0.04, bob.y), vx, vy }
+}
+
+pub spec fn snapped(speed: F32) -> F32 {
+  if speed.abs() < 1e-15 { 0.0 } else { speed }
 }
 
 pub spec fn speed_kept(toy: Desk) -> F32 { 1.0 / (1.0 + toy.friction * 0.04) }

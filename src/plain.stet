@@ -25,8 +25,8 @@ fn Bob.stepped(self, toy: Desk) -> Bob {
     pull_y = (magnet.y - @y).mul_add(weight, pull_y)
   }
 
-  vx = @x.mul_add(desk.gravity_kick, @vx.mul_add(toy.speed_kept(), pull_x))
-  vy = @y.mul_add(desk.gravity_kick, @vy.mul_add(toy.speed_kept(), pull_y))
+  vx = desk.snapped(@x.mul_add(desk.gravity_kick, @vx.mul_add(toy.speed_kept(), pull_x)))
+  vy = desk.snapped(@y.mul_add(desk.gravity_kick, @vy.mul_add(toy.speed_kept(), pull_y)))
   Bob { x: vx.mul_add(desk.time_step, @x), y: vy.mul_add(desk.time_step, @y), vx, vy }
 }
 

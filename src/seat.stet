@@ -27,8 +27,8 @@ pub spec fn Seat.moved(self, toy: Desk) -> Seat {
 }
 
 pub spec fn Seat.pushed(self, pull: Point, speed_kept: F32) -> Seat {
-  vx = @bob.x.mul_add(-0.02, @bob.vx.mul_add(speed_kept, pull.x))
-  vy = @bob.y.mul_add(-0.02, @bob.vy.mul_add(speed_kept, pull.y))
+  vx = model.snapped(@bob.x.mul_add(-0.02, @bob.vx.mul_add(speed_kept, pull.x)))
+  vy = model.snapped(@bob.y.mul_add(-0.02, @bob.vy.mul_add(speed_kept, pull.y)))
   bob = Bob { x: vx.mul_add(@time_step, @bob.x), y: vy.mul_add(@time_step, @bob.y), vx, vy }
   Seat { bob, time_step: @time_step, steps: if @time_step == 0.0 { @steps } else { @steps + 1 } }
 }
@@ -134,7 +134,7 @@ proof fn axis_grows_slowly(x: F32, vx: F32, kept: F32, pull: F32, bound: F32) {
   require 1e6 <= bound <= 6.5e6, x.abs() <= bound, vx.abs() <= bound
   require 0.0 <= kept <= 1.001, pull.abs() <= 1000.0
 
-  spec next_vx = x.mul_add(-0.02, vx.mul_add(kept, pull))
+  spec next_vx = model.snapped(x.mul_add(-0.02, vx.mul_add(kept, pull)))
   claim next_vx.abs() <= bound + 1.5e5
   claim next_vx.mul_add(0.04, x).abs() <= bound + 2.8e5
 }
