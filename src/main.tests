@@ -57,6 +57,23 @@ test "a view that's too wide for the arithmetic has no winners" with scenarios {
   })
 }
 
+test "it warns if the poster shows magnets that the bob only pauses over" with scenarios {
+  with_tool(() => {
+    // Wherever it's released, the bob ends up over the middle one.
+    outcome = run_command("out.png --magnet 0,0 --magnet 0.5,0 --magnet 1,0 --width 8 --height 8")
+    expect outcome.exit_code == 0
+    expect outcome.stderr == """
+      red     18.75%  magnet at 0.00, 0.00
+      yellow  71.88%  magnet at 0.50, 0.00
+      teal     9.38%  magnet at 1.00, 0.00
+      white    0.00%  not settled after 2,000 steps
+      warning: about 28% of the pixels show a magnet that the bob only pauses over.
+      Try the magnets further apart, or nearer to the middle.
+
+      """
+  })
+}
+
 fn expect_refused(options: Str, message: Str) {
   outcome = run_command("old.png {options}")
   expect outcome.exit_code == 2
