@@ -1,6 +1,9 @@
 // These tests run the real main on a simulated machine.
+import random
 import server/scenarios { CommandResult, check_all_or_nothing, read_file_bytes, run_command }
 import ./decoders { Picture, read_png }
+import ./plain { Bob }
+import ./samples
 
 const red: [u8; 3] = [255, 92, 70]
 const white: [u8; 3] = [255, 255, 255]
@@ -71,6 +74,31 @@ test "it warns if the poster shows magnets that the bob only pauses over" with s
       Try the magnets further apart, or nearer to the middle.
 
       """
+  })
+}
+
+// How many pixels have a winner that the bob isn't over after swinging for four minutes.
+fn count_misleading(toy: Desk, frame: View) -> Int {
+  starts = List.filled_by(frame.pixel_count(), pixel => frame.release_point(pixel))
+  starts.count(start => {
+    :settled(winner, _) = plain.swing(toy, start) else return false
+    var bob = Bob { x: start.x, y: start.y }
+    for _ in 0..6000 { bob = bob.stepped(toy) }
+    bob.resting_over(toy.magnets) != winner
+  })
+}
+
+test "there's a warning just when a winner isn't where its bob ends up" with scenarios {
+  var rng = random.new(each(0..40))
+  count = 1 + rng.below(5)
+  magnets = samples.scattered(edit rng, count, 1.5)
+  toy = Desk { magnets, friction: F32(0.1 + rng.float().powi(3)), max_steps: 2000 }
+  frame = View { width: 6, height: 5, center: Point { x: 0.0, y: 0.0 }, zoom: 1.0 }
+  placed = magnets.map(magnet => "--magnet {magnet}").join(" ")
+  with_tool(() => {
+    outcome = run_command("out.png {placed} --friction {toy.friction} --width 6 --height 5")
+    expect outcome.exit_code == 0
+    expect outcome.stderr.contains("warning") == (count_misleading(toy, frame) > 0)
   })
 }
 

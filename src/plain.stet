@@ -12,7 +12,7 @@ fn Bob.distance_squared(self, magnet: Point) -> F32 {
 }
 
 // One step of semi-implicit Euler: the forces change the velocity, which then moves the bob.
-fn Bob.stepped(self, toy: Desk) -> Bob {
+pub fn Bob.stepped(self, toy: Desk) -> Bob {
   claim identical(result, model.step(toy, self))
 
   var pull_x = F32(0), pull_y = F32(0)
@@ -31,7 +31,7 @@ fn Bob.stepped(self, toy: Desk) -> Bob {
 }
 
 // The magnet that the bob has settled over, if any.
-fn Bob.resting_over(self, magnets: Magnets) -> MagnetIndex? {
+pub fn Bob.resting_over(self, magnets: Magnets) -> MagnetIndex? {
   claim (result is not none) == model.is_settled(self, magnets)
   claim if result is some(winner) { model.wins(self, magnets, winner) }
 

@@ -44,8 +44,9 @@ test "numbers that overflow never crown a magnet" {
 }
 
 // The harm in stopping early would be a winner that the bob later leaves.
-test "a bob that's left to swing on stays with its winner" (column: u8, row: u8) {
-  toy = Desk { ..usual, magnets: desk.ring(each(3, 5, 8)) }
+test "over a ring, a bob that's left to swing on stays with its winner" (column: u8, row: u8) {
+  magnets = desk.ring(each(1..=desk.max_magnets))
+  toy = Desk { ..usual, magnets, friction: each(0.1, 0.2, 1.0, 5.0) }
   start = at(F32(column) / 42.0 - 3.01, F32(row) / 42.0 - 2.97)
   :settled(winner, steps) = swing(toy, start) else return
   var bob = Bob { x: start.x, y: start.y }
