@@ -74,6 +74,10 @@ spec fn cover(jobs: [Job], start: Int, end: Int) -> Bool {
 }
 
 fn Poster.run(self, job: Job, edit stretch: png.Stretch) -> Tally {
+  // The two make the same pixels, so no test would see the wrong one being used.
+  claim if @method is :one_at_a_time { paint_side_by_side never called }
+  claim if @method is :side_by_side { paint_plainly never called }
+
   var room = [u8(0); max_job_size]
   edit inks = room[..job.size]
   @paint(job.first, edit inks)
@@ -84,10 +88,6 @@ fn Poster.run(self, job: Job, edit stretch: png.Stretch) -> Tally {
 // Fills `inks` with the pixels from `first` on.
 fn Poster.paint(self, first: Int, edit inks: [u8]) {
   claim if weights.are_exact() { are_right(inks, @toy, @view, first) }
-
-  // The two make the same pixels, so no test would see the wrong one being used.
-  claim if @method is :one_at_a_time { paint_side_by_side never called }
-  claim if @method is :side_by_side { paint_plainly never called }
 
   match @method {
     :side_by_side => paint_side_by_side(@toy, @view, first, edit inks)
