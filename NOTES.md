@@ -34,4 +34,5 @@
   can come to rest more than 0.1 from any. That swing is white, unless it was slow and close on the way.
 - A poster with a warning is still saved, and the exit code is 0.
 - A swing whose numbers overflow is unsettled, and isn't an error.
-- Release points are 32-bit floats, so past a zoom of about 50,000 neighboring pixels can share one.
+- Release points are 32-bit floats, so at a deep zoom neighboring pixels can share one. That starts at
+  about 50,000 for 512 pixels, and 7,000 for 3,508, and sooner if the center is over 4 from the middle.
