@@ -6,7 +6,7 @@
 // row. No work in a tick then waits for another stage's.
 import masks
 import ./desk { Desk, Point, Report }
-import ./lanes
+import ./lanes { Swing }
 import ./model
 import ./plain { Bob }
 import ./seat { Seat }
@@ -25,9 +25,6 @@ const move_lag = 5
 // One row gets new swings after this many ticks. It's one more than a multiple of row_count, so the
 // rows take turns, and each has taken this many steps since its last turn.
 pub const burst_steps = 17
-
-// A swing that goes on longer leaves the carousel, long before its count could overflow.
-pub const max_counted_steps: u32 = 1 << 20
 
 type Floats = [F32; row_size]
 type Rows = [Row; row_count]
@@ -50,11 +47,12 @@ data Row {
   vx: Floats = zeros,
   vy: Floats = zeros,
 
-  // The mask. It's 0 for a lane that's frozen, whose position and steps then stay as they are.
-  time_step: Floats = zeros,
+  // The mask. It's 1 for a lane that moves, and 0 for one that's frozen, whose swing stays as it
+  // is.
+  moves: [u32; row_size] = [0; row_size],
 
-  steps: [u32; row_size] = [0; row_size],  // how many the bob has taken
-  rough_inverse: Floats = ones,            // of the first magnet's reach_squared
+  steps_left: [u32; row_size] = [0; row_size],
+  rough_inverse: Floats = ones,  // of the first magnet's reach_squared
   pulls: [Pull; desk.max_magnets] = [Pull {}; desk.max_magnets],
   swing_in: [Size?; row_size] = [none; row_size],
 
@@ -68,32 +66,23 @@ pub type Carousel {
   next_to_end: u16 = u16.max_value(),  // a bit for each lane to refill in the row after that
   pub readonly toy: read Desk,
   speed_kept: F32,
-  step_limit: u32,
   has_level_twins: Bool,
 }
-  claim identical(@speed_kept, model.speed_kept(@toy)) and @step_limit <= max_counted_steps
+  claim identical(@speed_kept, model.speed_kept(@toy))
   claim if @has_level_twins { are_level(@toy.magnets) }
 
 // A swing that's ready for a lane. Like every magnet, it has to be in range.
 pub data Start { index: Size, x: F32, y: F32 } where is_in_range(x, y)
 
-// A lane's numbers, when its swing was taken out of the carousel.
-pub data Ending { index: Size, x: F32, y: F32, vx: F32, vy: F32, time_step: F32, steps: u32 }
-
 pub fn Carousel.new(toy: Desk) -> Carousel {
   claim result.is_sound() and result.has_empty_rows(row_count) and identical(result.toy, toy)
 
-  Carousel {
-    toy,
-    speed_kept: toy.speed_kept(),
-    step_limit: min(toy.max_steps, max_counted_steps),
-    has_level_twins: has_level_twins(toy.magnets),
-  }
+  Carousel { toy, speed_kept: toy.speed_kept(), has_level_twins: has_level_twins(toy.magnets) }
 }
 
 // Gives one row new swings in place of those that have ended, and runs a burst of ticks. If none
 // are waiting, it takes out all that row's swings, so row_count such calls empty the carousel.
-pub inline fn Carousel.advance(edit self, edit waiting: List<Start>, edit endings: List<Ending>) {
+pub inline fn Carousel.advance(edit self, edit waiting: List<Start>, edit endings: List<Swing>) {
   proved require @is_sound() and (waiting.is_empty() or seat.are_in_range(@toy.magnets))
   claim @is_sound() and identical(@toy, old @toy) and waiting.size <= old waiting.size
 
@@ -112,10 +101,10 @@ pub inline fn Carousel.advance(edit self, edit waiting: List<Start>, edit ending
   // This row is between two steps, and the first stage doesn't need it for another tick.
   lane_bits = if waiting.is_empty() { u16.max_value() } else { @next_to_end }
   proof may_end_more(@rows[row_at(@head + 1)], @toy, @next_to_end, lane_bits)
-  @rows[row_at(@head + 1)].replace(lane_bits, edit waiting, edit endings, proof_only(@toy))
+  @rows[row_at(@head + 1)].replace(lane_bits, edit waiting, edit endings, @toy)
 
   // The next row's lanes are chosen now, so that the branches on them don't hold up the ticks.
-  @next_to_end = @rows[row_at(@head + 2)].ended_lanes(@step_limit)
+  @next_to_end = @rows[row_at(@head + 2)].ended_lanes()
   proof passes_the_turn(old @rows, @rows, @toy, @head, old @next_to_end, @next_to_end)
   @run_any_burst()
   @head = row_at(@head + burst_steps)
@@ -139,21 +128,16 @@ inline fn Carousel.run_any_burst(edit self) {
 
 // The carousel only takes magnets and bobs whose numbers are below a million, and looks again after
 // each burst. By then they can't be 10 times as large, so every reach_squared is in the range that
-// weights.stet needs. Every speed is finite too, so a time step of 0 does freeze a bob.
-// seat.stet proves both.
+// weights.stet needs. seat.stet proves that.
 pub inline fn is_in_range(x: F32, y: F32, vx: F32 = 0.0, vy: F32 = 0.0) -> Bool {
   (x.abs() < 1e6) & (y.abs() < 1e6) & (vx.abs() < 1e6) & (vy.abs() < 1e6)
 }
 
-// Returns a bit for each lane that's frozen, out of steps or out of range.
-inline fn Row.ended_lanes(self, step_limit: u32) -> u16 {
-  claim every k in 0..row_size { has_bit(result, k) or @may_go_on(k, step_limit) }
+// Returns a bit for each lane that's frozen or out of range.
+inline fn Row.ended_lanes(self) -> u16 {
+  claim every k in 0..row_size { has_bit(result, k) or @may_go_on(k) }
 
-  masks.bitmask_x16(k => {
-    (@time_step[k] == 0.0)
-      | (@steps[k] > step_limit)
-      | (not is_in_range(@x[k], @y[k], @vx[k], @vy[k]))
-  })
+  masks.bitmask_x16(k => (@moves[k] == 0) | (not is_in_range(@x[k], @y[k], @vx[k], @vy[k])))
 }
 
 // Takes the swings out of these lanes, and puts waiting ones in their place.
@@ -161,8 +145,8 @@ inline fn Row.replace(
   edit self,
   lane_bits: u16,
   edit waiting: List<Start>,
-  edit endings: List<Ending>,
-  toy: ProofOnly<Desk>,
+  edit endings: List<Swing>,
+  toy: Desk,
 ) {
   proved require @is_sound(toy, burst_steps, lane_bits)
   proved require waiting.is_empty() or seat.are_in_range(toy.magnets)
@@ -192,8 +176,8 @@ inline fn Row.replace_lane(
   edit self,
   k: masks.Lane16,
   edit waiting: List<Start>,
-  edit endings: List<Ending>,
-  toy: ProofOnly<Desk>,
+  edit endings: List<Swing>,
+  toy: Desk,
 ) {
   proved require @lane_is_sound(k, toy, false, seat.max_age)
   proved require waiting.is_empty() or seat.are_in_range(toy.magnets)
@@ -206,7 +190,7 @@ inline fn Row.replace_lane(
 
   if @swing_in[k].take() is some(index) {
     (x, y, vx, vy) = (@x[k], @y[k], @vx[k], @vy[k])
-    ending = Ending { index, x, y, vx, vy, time_step: @time_step[k], steps: @steps[k] }
+    ending = Swing { index, x, y, vx, vy, steps_left: @steps_left[k] }
     prove if weights.are_exact() { @due[k] == ending.due(toy) }
     endings.push(ending)
     @due = proof_only(with_due(@due, k, none))
@@ -214,7 +198,7 @@ inline fn Row.replace_lane(
 
   if waiting.pop() is some(start) {
     (@x[k], @y[k], @vx[k], @vy[k]) = (start.x, start.y, 0.0, 0.0)
-    (@time_step[k], @steps[k], @swing_in[k]) = (desk.time_step, 0, start.index)
+    (@moves[k], @steps_left[k], @swing_in[k]) = (1, toy.max_steps, start.index)
     @due = proof_only(with_due(@due, k, start.due(toy)))
   }
 }
@@ -309,7 +293,7 @@ inline fn run_tick<n>(
     rows[moved].pulls[m].add_to(edit pull_x, edit pull_y)
   }
 
-  rows[measured].freeze_settled(nearest)
+  rows[measured].freeze(nearest)
   rows[moved].move(pull_x, pull_y, speed_kept)
   prove rows[measured].follows((old rows)[measured], toy, 0)
   prove rows[weighed].follows((old rows)[weighed], toy, weigh_lag)
@@ -406,35 +390,35 @@ inline fn Pull.add_to(self, edit pull_x: Floats, edit pull_y: Floats) {
   }
 }
 
-inline fn Row.freeze_settled(edit self, nearest: Floats) {
-  claim identical(self, Row { ..old self, time_step: @time_step })
+inline fn Row.freeze(edit self, nearest: Floats) {
+  claim identical(self, Row { ..old self, moves: @moves })
   claim every k in 0..row_size {
     identical(@seat(k), (old self).seat(k).frozen_if(nearest[k] < 0.01))
   }
 
   for k in 0..row_size {
     is_slow = @vx[k].mul_add(@vx[k], @vy[k] * @vy[k]) < desk.slow_squared
-    @time_step[k] = if is_slow & (nearest[k] < desk.close_squared) { 0.0 } else { @time_step[k] }
+    is_frozen = (is_slow & (nearest[k] < desk.close_squared)) | (@steps_left[k] == 0)
+    @moves[k] = if is_frozen { 0 } else { 1 }
   }
-}
-
-// Adds 1 unless the lane is frozen. It never wraps, but a `+` would keep a guard in the hot loop.
-inline fn count_step(steps: u32, time_step: F32) -> u32 {
-  steps +% if time_step == 0.0 { 0 } else { 1 }
 }
 
 inline fn Row.move(edit self, pull_x: Floats, pull_y: Floats, speed_kept: F32) {
-  claim identical(self, Row { ..old self, x: @x, y: @y, vx: @vx, vy: @vy, steps: @steps })
+  claim identical(self, Row { ..old self, x: @x, y: @y, vx: @vx, vy: @vy, steps_left: @steps_left })
   claim every k in 0..row_size {
-    (before, pull) = ((old self).seat(k), Point { x: pull_x[k], y: pull_y[k] })
-    if before.steps < u32.max_value() { identical(@seat(k), before.pushed(pull, speed_kept)) }
+    identical(@seat(k), (old self).seat(k).pushed(Point { x: pull_x[k], y: pull_y[k] }, speed_kept))
   }
 
   for k in 0..row_size {
-    @vx[k] = desk.snapped(@x[k].mul_add(desk.gravity_kick, @vx[k].mul_add(speed_kept, pull_x[k])))
-    @vy[k] = desk.snapped(@y[k].mul_add(desk.gravity_kick, @vy[k].mul_add(speed_kept, pull_y[k])))
-    @x[k] = @vx[k].mul_add(@time_step[k], @x[k])
-    @y[k] = @vy[k].mul_add(@time_step[k], @y[k])
-    @steps[k] = count_step(@steps[k], @time_step[k])
+    is_frozen = @moves[k] == 0
+    vx = desk.snapped(@x[k].mul_add(desk.gravity_kick, @vx[k].mul_add(speed_kept, pull_x[k])))
+    vy = desk.snapped(@y[k].mul_add(desk.gravity_kick, @vy[k].mul_add(speed_kept, pull_y[k])))
+    @vx[k] = if is_frozen { @vx[k] } else { vx }
+    @vy[k] = if is_frozen { @vy[k] } else { vy }
+    @x[k] = if is_frozen { @x[k] } else { vx.mul_add(desk.time_step, @x[k]) }
+    @y[k] = if is_frozen { @y[k] } else { vy.mul_add(desk.time_step, @y[k]) }
+
+    // This never wraps, but a `-` would keep a guard in the hot loop.
+    @steps_left[k] = @steps_left[k] -% @moves[k]
   }
 }

@@ -13,14 +13,15 @@ test "a burst keeps a bob that was in range within what weights.stet needs" {
   expect (distance + 1e6).hypot(distance + 1e6).powi(4) < F64(weights.max_reach_squared)
 }
 
-test "every step that a swing can take in the carousel is counted" {
-  var steps = u32(0), wrong = 0
-  for count in 1..2 * Int(max_counted_steps) {
-    steps = count_step(steps, desk.time_step)
-    wrong += Int(steps != count or count_step(steps, 0.0) != steps)
-  }
-
-  expect wrong == 0
+test "every step is counted, and a frozen bob stays as it is" (steps_left: u32) {
+  var row = Row { x: ones, vy: ones, steps_left: [steps_left; row_size] }
+  row.steps_left[0] = 0
+  row.vy[1] = 0.1
+  row.freeze(zeros)
+  row.move(ones, ones, 1.0)
+  expect row.x[..2] == [1.0, 1.0] and row.y[..2] == [0.0, 0.0]
+  expect row.vx[..2] == [0.0, 0.0] and row.vy[..2] == [1.0, 0.1]
+  expect row.steps_left[..3] == [0, steps_left, max(steps_left, 1) - 1]
 }
 
 test "twins share their y only if it's exactly the same" {

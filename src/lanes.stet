@@ -28,10 +28,22 @@ pub fn Swing.released(index: Size, start: Point, max_steps: u32) -> Swing {
   Swing { index, x: start.x, y: start.y, vx: 0.0, vy: 0.0, steps_left: max_steps }
 }
 
+inline fn Swing.bob(self) -> Bob { Bob { x: @x, y: @y, vx: @vx, vy: @vy } }
+
 // The report that this swing has to end in.
 pub spec fn Swing.due(self, toy: Desk) -> Report {
-  bob = Bob { x: @x, y: @y, vx: @vx, vy: @vy }
-  Report { index: @index, outcome: model.fate(toy, bob, toy.max_steps - @steps_left) }
+  Report { index: @index, outcome: model.fate(toy, @bob(), toy.max_steps - @steps_left) }
+}
+
+// How the swing has ended, or none if it goes on.
+pub inline fn Swing.outcome(self, toy: Desk) -> Outcome? {
+  claim if result is some(outcome) { outcome == @due(toy).outcome }
+
+  if @bob().resting_over(toy.magnets) is some(winner) {
+    return :settled(winner, toy.max_steps - @steps_left)
+  }
+
+  if @steps_left == 0 { :unsettled } else { none }
 }
 
 // Follows each swing to its end.

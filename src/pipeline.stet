@@ -1,7 +1,7 @@
 // Passes swings through the carousel, and has lanes.stet finish those that the carousel can't.
-import ./desk { Desk, MagnetIndex, Magnets, Point, Report }
+import ./desk { Desk, Point, Report }
 import ./lanes { Swing }
-import ./carousel { Ending, Carousel, Start, is_in_range }
+import ./carousel { Carousel, Start, is_in_range }
 import ./model
 import ./plain
 import ./seat
@@ -18,7 +18,7 @@ pub type Pipeline {
   bobs: Carousel,
   magnets_in_range: Bool,
   waiting: List<Start> = [],
-  endings: List<Ending> = [],
+  endings: List<Swing> = [],
   leftovers: List<Swing> = [],
 }
   claim @bobs.is_sound()
@@ -124,7 +124,6 @@ inline fn Pipeline.report_endings(edit self, edit reports: List<Report>) {
   claim @endings.is_empty()
 
   toy = @bobs.toy
-  spots = Spots.of(toy.magnets)
   for done, ending in @endings {
     invariant every report: Report {
       @leftovers.count(swing => swing.due(toy) == report) + reports.count_of(report)
@@ -133,13 +132,10 @@ inline fn Pipeline.report_endings(edit self, edit reports: List<Report>) {
           + @endings[..done].count(each => each.due(toy) == report)
     }
 
-    Ending { index, x, y, vx, vy, steps, .. } = ending
-    if steps > toy.max_steps {
-      reports.push(Report { index, outcome: :unsettled })
-    } else if ending.time_step == 0.0 {
-      reports.push(Report { index, outcome: :settled(spots.winner_at(x, y), steps) })
+    if ending.outcome(toy) is some(outcome) {
+      reports.push(Report { index: ending.index, outcome })
     } else {
-      @leftovers.push(Swing { index, x, y, vx, vy, steps_left: toy.max_steps - steps })
+      @leftovers.push(ending)
     }
   }
 
@@ -152,35 +148,4 @@ fn Pipeline.report_leftovers(edit self, edit reports: List<Report>) {
 
   reports.append(lanes.finish_all(@bobs.toy, @leftovers))
   @leftovers.clear()
-}
-
-// The magnets, laid out so that one vector holds them all.
-type Spots { x: [F32; desk.max_magnets], y: [F32; desk.max_magnets], magnets: read Magnets }
-  claim every m, magnet in @magnets { identical(@x[m], magnet.x) and identical(@y[m], magnet.y) }
-
-fn Spots.of(magnets: Magnets) -> Spots {
-  claim identical(result.magnets, magnets)
-
-  var x = [F32(0); desk.max_magnets], y = [F32(0); desk.max_magnets]
-  for m, magnet in magnets { (x[m], y[m]) = (magnet.x, magnet.y) }
-  Spots { x, y, magnets }
-}
-
-// The winner for a bob that froze here. It's rarely close to more than one magnet.
-inline fn Spots.winner_at(self, x: F32, y: F32) -> MagnetIndex {
-  claim model.closest(x, y, @magnets, @magnets.size) == result
-
-  var close: u32 = 0
-  for m in 0..desk.max_magnets {
-    (dx, dy) = (@x[m] - x, @y[m] - y)
-    close |= if dx.mul_add(dx, dy * dy) < desk.close_squared { u32(1) << m } else { 0 }
-  }
-
-  close &= (u32(1) << @magnets.size) - 1  // The spare places don't count.
-  prove every k in 0..32 {
-    has_bit32(close, k) == (k < @magnets.size and model.is_close(x, y, @magnets[k]))
-  }
-
-  if close.is_power_of_two() { return close.trailing_zeros() }
-  lanes.close_magnet(@magnets, x, y) else panic("it froze near a magnet")
 }

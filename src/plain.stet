@@ -5,7 +5,7 @@ import ./model
 
 pub data Bob { x: F32, y: F32, vx: F32 = 0.0, vy: F32 = 0.0 }
 
-fn Bob.distance_squared(self, magnet: Point) -> F32 {
+inline fn Bob.distance_squared(self, magnet: Point) -> F32 {
   dx = magnet.x - @x
   dy = magnet.y - @y
   dx.mul_add(dx, dy * dy)
@@ -31,7 +31,7 @@ pub fn Bob.stepped(self, toy: Desk) -> Bob {
 }
 
 // The magnet that the bob has settled over, if any.
-pub fn Bob.resting_over(self, magnets: Magnets) -> MagnetIndex? {
+pub inline fn Bob.resting_over(self, magnets: Magnets) -> MagnetIndex? {
   claim (result is not none) == model.is_settled(self, magnets)
   claim if result is some(winner) { model.wins(self, magnets, winner) }
 

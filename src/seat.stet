@@ -1,6 +1,6 @@
 // One lane of the carousel, as plain numbers, and why a step there is as good as a plain one. None
 // of this is compiled. carousel.stet claims that each of its lanes does just this.
-import ./carousel { is_in_range, max_counted_steps }
+import ./carousel { is_in_range }
 import ./desk { Desk, Magnets, Outcome, Point }
 import ./model { closest, gap_squared, pull_of, reach_squared }
 import ./plain { Bob }
@@ -9,44 +9,40 @@ import ./weights
 // The most steps that a lane takes after it was last found to be in range.
 pub const max_age = 19
 
-pub spec data Seat { bob: Bob, time_step: F32, steps: Int }
+pub spec data Seat { bob: Bob, moves: u32, steps_left: u32 }
 
-// The first half of a step freezes a bob that has settled.
+// The first half of a step freezes a bob that's slow and close, or has no steps left.
 pub spec fn Seat.checked(self, toy: Desk) -> Seat {
   @frozen_if(closest(@bob.x, @bob.y, toy.magnets, toy.magnets.size) is not none)
 }
 
 pub spec fn Seat.frozen_if(self, is_close: Bool) -> Seat {
-  time_step = if model.is_slow(@bob) and is_close { 0.0 } else { @time_step }
-  Seat { bob: @bob, time_step, steps: @steps }
+  is_frozen = (model.is_slow(@bob) and is_close) or @steps_left == 0
+  Seat { bob: @bob, moves: if is_frozen { 0 } else { 1 }, steps_left: @steps_left }
 }
 
-// The second half moves the bob, and counts the step. Even a frozen one's speed changes.
+// The second half moves any other bob, and counts the step.
 pub spec fn Seat.moved(self, toy: Desk) -> Seat {
   @pushed(pull_of(@bob.x, @bob.y, toy.magnets, toy.magnets.size), model.speed_kept(toy))
 }
 
 pub spec fn Seat.pushed(self, pull: Point, speed_kept: F32) -> Seat {
+  if @moves == 0 { return self }
   vx = model.snapped(@bob.x.mul_add(-0.02, @bob.vx.mul_add(speed_kept, pull.x)))
   vy = model.snapped(@bob.y.mul_add(-0.02, @bob.vy.mul_add(speed_kept, pull.y)))
-  bob = Bob { x: vx.mul_add(@time_step, @bob.x), y: vy.mul_add(@time_step, @bob.y), vx, vy }
-  Seat { bob, time_step: @time_step, steps: if @time_step == 0.0 { @steps } else { @steps + 1 } }
+  bob = Bob { x: vx.mul_add(0.04, @bob.x), y: vy.mul_add(0.04, @bob.y), vx, vy }
+  Seat { bob, moves: @moves, steps_left: @steps_left -% @moves }
 }
 
 pub spec fn Seat.fate(self, toy: Desk) -> Outcome {
-  if @time_step != 0.0 { return model.fate(toy, @bob, @steps) }
-  winner = closest(@bob.x, @bob.y, toy.magnets, toy.magnets.size) else return :unsettled
-  if 0 <= @steps <= toy.max_steps { :settled(winner, u32(@steps)) } else { :unsettled }
+  model.fate(toy, @bob, toy.max_steps - @steps_left)
 }
 
 // The swing is heading for this outcome, and was in range no more than `age` steps ago.
 pub spec fn Seat.is_on_course(self, toy: Desk, outcome: Outcome, age: Int) -> Bool {
   opaque
 
-  @fate(toy) == outcome
-    and (identical(@time_step, 0.0) or identical(@time_step, 0.04))
-    and 0 <= @steps <= max_counted_steps + age
-    and is_within(@bob, bound_at(age))
+  @fate(toy) == outcome and is_within(@bob, bound_at(age))
 }
 
 // A step adds about 4% at most to the largest of a bob's numbers, which is less than 300,000.
@@ -69,57 +65,17 @@ pub proof fn stays_on_course(toy: Desk, seat: Seat, outcome: Outcome, age: Int) 
   require are_in_range(toy.magnets), 0 <= age < max_age, seat.is_on_course(toy, outcome, age)
   claim seat.checked(toy).moved(toy).is_on_course(toy, outcome, age + 1)
   claim can_weigh(seat.bob.x, seat.bob.y, toy.magnets[0])
-  claim seat.steps < u32.max_value()
   claim not gap_squared(seat.bob.x, seat.bob.y, toy.magnets[0]).is_nan()
 
   (checked, next) = (seat.checked(toy), seat.checked(toy).moved(toy))
   one_pull_is_small(seat.bob.x, seat.bob.y, toy.magnets[0])
   grows_slowly(toy, checked, bound_at(age), bound_at(age + 1))
-  if checked.time_step == 0.0 {
-    frozen_stays_put(toy, checked)
-    same_place_same_winner(seat.bob, next.bob, toy.magnets, toy.magnets.size)
-  }
-
   prove next.fate(toy) == seat.fate(toy)
-}
-
-proof fn frozen_stays_put(toy: Desk, seat: Seat) {
-  require identical(seat.time_step, 0.0),
-    is_within(seat.bob, 7e6),
-    is_within(seat.moved(toy).bob, 7e6)
-  claim seat.moved(toy).bob.x == seat.bob.x and seat.moved(toy).bob.y == seat.bob.y
-}
-
-// This takes a proof because a frozen bob's -0 may turn into 0.
-proof fn same_place_same_winner(a: Bob, b: Bob, magnets: Magnets, count: Int) {
-  require a.x == b.x,
-    a.y == b.y,
-    is_within(a, 7e6),
-    are_in_range(magnets),
-    0 <= count <= magnets.size
-  claim closest(a.x, a.y, magnets, count) == closest(b.x, b.y, magnets, count)
-
-  if count == 0 { return }
-  same_place_same_winner(a, b, magnets, count - 1)
-  same_place_same_gap(a, b, magnets[count - 1])
-}
-
-proof fn same_place_same_gap(a: Bob, b: Bob, magnet: Point) {
-  require a.x == b.x, a.y == b.y, is_within(a, 7e6), is_in_range(magnet.x, magnet.y)
-  claim gap_squared(a.x, a.y, magnet) == gap_squared(b.x, b.y, magnet) by {
-    cases magnet.x - a.x == 0.0
-  }
-
-  (dy, other_dy) = (magnet.y - a.y, magnet.y - b.y)
-  prove magnet.x - a.x == magnet.x - b.x by { cases a.x == 0.0 }
-  prove dy == other_dy by { cases a.y == 0.0 }
-  prove identical(dy * dy, other_dy * other_dy) by { cases dy == 0.0 }
 }
 
 proof fn grows_slowly(toy: Desk, seat: Seat, bound: F32, next_bound: F32) {
   require 1e6 <= bound <= 6.5e6, bound + 2.9e5 <= next_bound <= 7e6, is_within(seat.bob, bound)
   require are_in_range(toy.magnets)
-  require identical(seat.time_step, 0.0) or identical(seat.time_step, 0.04)
   claim is_within(seat.moved(toy).bob, next_bound)
 
   (bob, kept) = (seat.bob, model.speed_kept(toy))

@@ -10,13 +10,8 @@ pub spec fn Start.due(self, toy: Desk) -> Report {
   Report { index: @index, outcome: model.fate(toy, Bob { x: @x, y: @y }, 0) }
 }
 
-pub spec fn Ending.due(self, toy: Desk) -> Report {
-  bob = Bob { x: @x, y: @y, vx: @vx, vy: @vy }
-  Report { index: @index, outcome: Seat { bob, time_step: @time_step, steps: @steps }.fate(toy) }
-}
-
 // How many of these swings have to end in this report.
-pub spec fn owed_by(waiting: [Start], endings: [Ending], toy: Desk, report: Report) -> Int {
+pub spec fn owed_by(waiting: [Start], endings: [Swing], toy: Desk, report: Report) -> Int {
   waiting.count(start => start.due(toy) == report)
     + endings.count(ending => ending.due(toy) == report)
 }
@@ -103,7 +98,6 @@ spec fn Row.lane_is_sound(self, k: masks.Lane16, toy: Desk, is_mid_step: Bool, a
       if is_mid_step {
         @seat(k).moved(toy).is_on_course(toy, due.outcome, age + 1)
           and seat.can_weigh(@x[k], @y[k], toy.magnets[0])
-          and @steps[k] < u32.max_value()
       } else {
         @seat(k).is_on_course(toy, due.outcome, age)
       }
@@ -185,7 +179,7 @@ proof fn ends_a_step(before: Row, after: Row, toy: Desk, k: masks.Lane16, age: I
 // Between bursts
 
 // A row, and the lists that its swings come from and go to.
-spec data Handover { row: Row, waiting: List<Start>, endings: List<Ending> }
+spec data Handover { row: Row, waiting: List<Start>, endings: List<Swing> }
 
 spec fn Handover.keeps(self, before: Handover, toy: Desk) -> Bool {
   if weights.are_exact() {
@@ -212,9 +206,7 @@ spec fn Row.differs_only_at(self, lane: Int, before: Row) -> Bool {
   }
 }
 
-spec fn Row.may_go_on(self, k: masks.Lane16, step_limit: Int) -> Bool {
-  @steps[k] <= step_limit and is_in_range(@x[k], @y[k], @vx[k], @vy[k])
-}
+spec fn Row.may_go_on(self, k: masks.Lane16) -> Bool { is_in_range(@x[k], @y[k], @vx[k], @vy[k]) }
 
 proof fn may_end_more(row: Row, toy: Desk, overdue: u32, more: u32) {
   require row.is_sound(toy, burst_steps, overdue), more == overdue or more == u16.max_value()
@@ -236,9 +228,7 @@ proof fn passes_the_turn(
   require are_sound(before, toy, refilled, ended, burst_steps),
     after[refilled].is_sound(toy, burst_steps, 0)
   require every r in 0..row_count { r == refilled or identical(after[r], before[r]) }
-  require every k in 0..row_size {
-    has_bit(overdue, k) or after[tested].may_go_on(k, max_counted_steps)
-  }
+  require every k in 0..row_size { has_bit(overdue, k) or after[tested].may_go_on(k) }
 
   claim are_sound(after, toy, tested, overdue, 0)
 
@@ -247,7 +237,7 @@ proof fn passes_the_turn(
 
 proof fn restarts_the_clock(row: Row, toy: Desk, overdue: u16) {
   require row.is_sound(toy, burst_steps * row_count, 0)
-  require every k in 0..row_size { has_bit(overdue, k) or row.may_go_on(k, max_counted_steps) }
+  require every k in 0..row_size { has_bit(overdue, k) or row.may_go_on(k) }
   claim row.is_sound(toy, 0, overdue)
 }
 

@@ -38,7 +38,7 @@ proof fn covers_every_row(before: Rows, after: Rows, toy: Desk, tick: Size) {
 
 spec fn Row.seat(self, k: masks.Lane16) -> Seat {
   bob = Bob { x: @x[k], y: @y[k], vx: @vx[k], vy: @vy[k] }
-  Seat { bob, time_step: @time_step[k], steps: @steps[k] }
+  Seat { bob, moves: @moves[k], steps_left: @steps_left[k] }
 }
 
 // They differ only in what the stages pass on to each other.
@@ -68,7 +68,7 @@ spec fn is_nearest(nearest: F32, x: F32, y: F32, magnets: desk.Magnets, count: I
 }
 
 spec fn Row.is_checked(self, before: Row, toy: Desk) -> Bool {
-  @has_swings_of(Row { ..before, time_step: @time_step }) and every k in 0..row_size {
+  @has_swings_of(Row { ..before, moves: @moves }) and every k in 0..row_size {
     if not model.gap_squared(@x[k], @y[k], toy.magnets[0]).is_nan() {
       identical(@seat(k), before.seat(k).checked(toy))
     }
@@ -127,11 +127,9 @@ spec fn Row.adds_up_to(self, pull_x: Floats, pull_y: Floats, toy: Desk, count: I
 }
 
 spec fn Row.is_moved(self, before: Row, toy: Desk) -> Bool {
-  identical(self, Row { ..before, x: @x, y: @y, vx: @vx, vy: @vy, steps: @steps })
+  identical(self, Row { ..before, x: @x, y: @y, vx: @vx, vy: @vy, steps_left: @steps_left })
     and every k in 0..row_size {
-      if before.has_true_pulls(k, toy) and before.steps[k] < u32.max_value() {
-        identical(@seat(k), before.seat(k).moved(toy))
-      }
+      if before.has_true_pulls(k, toy) { identical(@seat(k), before.seat(k).moved(toy)) }
     }
 }
 
