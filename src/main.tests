@@ -60,6 +60,19 @@ test "a view that's too wide for the arithmetic has no winners" with scenarios {
   })
 }
 
+fn legend_of(options: Str) -> Text {
+  outcome = run_command("out.png --width 50 --height 50 {options}")
+  expect outcome.exit_code == 0 and outcome.stdout == ""
+  outcome.stderr
+}
+
+test "a magnet that the bob only pauses over wins nothing" with scenarios {
+  with_tool(() => {
+    // Wherever it's released, the bob ends up over the middle one.
+    expect legend_of("--magnet 0,0 --magnet 0.5,0 --magnet 1,0").contains("yellow 100.00%")
+  })
+}
+
 test "it warns if the poster shows magnets that the bob only pauses over" with scenarios {
   with_tool(() => {
     // Wherever it's released, the bob ends up over the middle one.
