@@ -1,3 +1,6 @@
+import random
+import ./samples { scattered }
+
 const usual = Desk { magnets: desk.ring(3), friction: 0.2, max_steps: 2000 }
 
 fn at(x: F32, y: F32) -> Point { Point { x, y } }
@@ -52,6 +55,26 @@ test "over a ring, a bob that's left to swing on stays with its winner" (column:
   var bob = Bob { x: start.x, y: start.y }
   for _ in 0..Int(steps) + 1500 { bob = bob.stepped(toy) }
   expect bob.resting_over(toy.magnets) == winner
+}
+
+// The magnet that the bob is over after eight minutes, by no rule but distance.
+fn final_magnet(toy: Desk, start: Point) -> Int? {
+  var bob = Bob { x: start.x, y: start.y }
+  for _ in 0..12_000 { bob = bob.stepped(toy) }
+  distances = toy.magnets.map(magnet => (magnet.x - bob.x).hypot(magnet.y - bob.y))
+  nearest = try distances.find_min_by(distance => distance)
+  if distances[nearest] < 0.1 { nearest } else { none }
+}
+
+test "on any desk, a magnet wins just the swings that end over it" {
+  var rng = random.new(each(0..60))
+  count = 1 + rng.below(desk.max_magnets)
+  magnets = scattered(edit rng, count, each(0.2, 0.8, 1.5, 3.0))
+  toy = Desk { magnets, friction: F32(0.1 + rng.float().powi(3)), max_steps: 6000 }
+  for start in scattered(edit rng, 6, 3.0) + magnets {
+    winner: Int? = if swing(toy, start) is :settled(magnet, _) { Int(magnet) } else { none }
+    expect winner == final_magnet(toy, start)
+  }
 }
 
 // The README's equation of motion, in F64 and with steps that are 200 times as short.
