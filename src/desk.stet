@@ -3,6 +3,7 @@
 // The bob moves in a plane above the magnets. Gravity pulls it toward (0, 0) like a spring,
 // friction slows it, and a magnet at an offset d pulls it by strength * d / (|d|^2 + height^2)^2.
 import math { tau }
+import ./hollows { Hollow }
 
 pub const time_step: F32 = 0.04
 pub const height_squared: F32 = 0.16
@@ -23,7 +24,13 @@ pub type Magnets = List<Point> where 1 <= it.size <= max_magnets
 pub type Friction = F32 where it >= 0.0, "can't be negative"
 
 pub data Point { x: F32, y: F32 }
-pub data Desk { magnets: Magnets, friction: Friction, max_steps: u32 }
+
+pub type Desk {
+  pub readonly magnets: Magnets,
+  pub readonly hollows: List<Hollow>,
+  pub readonly friction: Friction,
+  pub readonly max_steps: u32,
+}
 
 pub type Outcome = settled(magnet: MagnetIndex, steps: u32) | unsettled
 
@@ -42,6 +49,12 @@ pub Point is FromText {
     Point { x: try x.trim().to_f32(), y: try (try y).trim().to_f32() }
   }
 }
+
+pub fn Desk.new(take magnets: Magnets, friction: Friction, max_steps: u32) -> Desk {
+  Desk { magnets, hollows: hollows.survey(magnets), friction, max_steps }
+}
+
+pub fn Desk.with_limit(self, max_steps: u32) -> Desk { Desk { ..self, max_steps } }
 
 // The share of its speed that the bob keeps in one step. Unlike 1 - friction * time_step, it can't
 // go negative, so heavy friction never throws the bob backward.

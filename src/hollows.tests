@@ -46,7 +46,7 @@ test "the ground's slope is what a step feels, and its numbers fit each other" (
   magnets = scattered(edit rng, count, 1.0)
   Point { x, y } = scattered(edit rng, 1, 1.5)[0]
   here = ground_at(Spot { x, y }, magnets)
-  bob = Bob { x, y }.stepped(Desk { magnets, friction: 0.0, max_steps: 1 })
+  bob = Bob { x, y }.stepped(Desk(magnets, friction: 0.0, max_steps: 1))
   expect length(F64(bob.vx) / 0.04 + here.slope_x, F64(bob.vy) / 0.04 + here.slope_y) < 1e-4
 
   (dx, dy) = each((1e-7, 0.0), (0.0, 1e-7))
@@ -89,7 +89,7 @@ test "a bob that's only just trapped stays in its hollow, and ends at the bottom
 ) {
   var rng = random.new(seed)
   magnets = scattered(edit rng, count, each(0.1, 0.6, 1.5))
-  toy = Desk { magnets, friction: each(0.0, 0.5, 1000.0), max_steps: 0 }
+  toy = Desk(magnets, friction: each(0.0, 0.5, 1000.0), max_steps: 0)
   for hollow in survey(magnets) {
     [place, speed] = scattered(edit rng, 2, 0.4) else panic("there are two")
     (x, y) = (F32(hollow.bottom.x), F32(hollow.bottom.y))
@@ -115,11 +115,7 @@ test "a bob that's only just trapped stays in its hollow, and ends at the bottom
 // This is what a ring's hollows take for granted.
 test "on a ring, the liveliest bobs that are slow and close never leave" (seed: u32) {
   var rng = random.new(seed)
-  toy = Desk {
-    magnets: desk.ring(each(1..=desk.max_magnets)),
-    friction: each(0.0, 0.01),
-    max_steps: 0,
-  }
+  toy = Desk(desk.ring(each(1..=desk.max_magnets)), friction: each(0.0, 0.01), max_steps: 0)
 
   // The ground is highest on the outer side of a magnet.
   (side, heading) = (F32(2.0 * rng.float() - 1.0), F32(tau * rng.float()))

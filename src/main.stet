@@ -36,7 +36,7 @@ fn Options.poster(self) -> Poster {
 
   magnets: desk.Magnets = if @placed.is_empty() { desk.ring(@magnets else 3) } else { @placed }
   Poster {
-    toy: Desk { magnets, friction: @friction, max_steps: @steps },
+    toy: Desk(magnets, friction: @friction, max_steps: @steps),
     view: View { width: @width, height: @height, center: @center, zoom: @zoom },
     method: if @plain { :one_at_a_time } else { :side_by_side },
   }

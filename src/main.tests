@@ -105,7 +105,7 @@ test "there's a warning just when a winner isn't where its bob ends up" with sce
   var rng = random.new(each(0..40))
   count = 1 + rng.below(5)
   magnets = samples.scattered(edit rng, count, 1.5)
-  toy = Desk { magnets, friction: F32(0.1 + rng.float().powi(3)), max_steps: 2000 }
+  toy = Desk(magnets, friction: F32(0.1 + rng.float().powi(3)), max_steps: 2000)
   frame = View { width: 6, height: 5, center: Point { x: 0.0, y: 0.0 }, zoom: 1.0 }
   placed = magnets.map(magnet => "--magnet {magnet}").join(" ")
   with_tool(() => {

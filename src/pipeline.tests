@@ -2,7 +2,7 @@ import random
 import ./desk { Outcome }
 import ./plain
 import ./carousel { burst_steps, row_count, row_size }
-import ./samples { plain_outcomes, scattered, usual }
+import ./samples { plain_outcomes, scattered, usual, usual_with }
 
 const lane_count = row_count * row_size
 
@@ -41,11 +41,11 @@ test "any number of swings, over any magnets, end as they do alone" (
   magnets: desk.MagnetCount,
 ) {
   var rng = random.new(seed)
-  toy = Desk {
-    magnets: scattered(edit rng, magnets, 1.5),
+  toy = Desk(
+    scattered(edit rng, magnets, 1.5),
     friction: F32(2.0 * rng.float()),
     max_steps: u32(rng.below(200)),
-  }
+  )
 
   count = rng.below(3 * lane_count)
   expect_plain_outcomes(toy, scattered(edit rng, count, 2.0))
@@ -56,13 +56,13 @@ test "magnets that are level in pairs make no difference, wherever else they are
   var rng = random.new(count)
   var magnets = scattered(edit rng, count, 1.2)
   for m in 1..count { magnets[m].y = magnets[count - m].y }
-  toy = Desk { magnets, friction: 0.5, max_steps: 400 }
+  toy = Desk(magnets, friction: 0.5, max_steps: 400)
   expect_plain_outcomes(toy, padded(toy, scattered(edit rng, 40, 2.0)))
 }
 
 test "with little friction, where the last bit picks the winner, they still match" {
   var rng = random.new(1)
-  toy = Desk { magnets: desk.ring(each(3, 4, 5)), friction: 0.05, max_steps: 2000 }
+  toy = Desk(desk.ring(each(3, 4, 5)), friction: 0.05, max_steps: 2000)
   expect_plain_outcomes(toy, padded(toy, scattered(edit rng, 70, 3.0)))
 }
 
@@ -74,7 +74,7 @@ test "a swing's neighbors and its lane make no difference" {
     Point { x: F32.nan(), y: F32.infinity() },
   )
 
-  toy = Desk { ..usual, max_steps: 900 }
+  toy = usual.with_limit(900)
   var starts = List.filled(2 * lane_count + 3, neighbor)
   places = [0, row_size - 1, row_size, lane_count - 1, lane_count + 2, starts.size - 1]
   for place in places { starts[place] = start }
@@ -86,7 +86,7 @@ test "a swing's neighbors and its lane make no difference" {
 test "every step limit cuts off the same swings, in the carousel or after it" {
   starts = List.filled_by(24, i => Point { x: 0.09 + 0.002 * F32(i), y: 1.0 + 0.005 * F32(i) })
   for max_steps in 0..4 * burst_steps {
-    toy = Desk { ..usual, max_steps: u32(max_steps) }
+    toy = usual.with_limit(u32(max_steps))
     expect_plain_outcomes(toy, starts)
     expect_plain_outcomes(toy, padded(toy, starts))
   }
@@ -94,28 +94,28 @@ test "every step limit cuts off the same swings, in the carousel or after it" {
 
 test "the largest step limit doesn't overflow" {
   starts = List.filled_by(2 * lane_count, i => Point { x: 0.001 * F32(i), y: 1.0 })
-  expect_plain_outcomes(Desk { ..usual, friction: 1.0, max_steps: u32.max_value() }, starts)
+  expect_plain_outcomes(Desk(usual.magnets, friction: 1.0, max_steps: u32.max_value()), starts)
 }
 
 test "a tie goes to the first magnet" {
-  toy = Desk { ..usual, magnets: [Point { x: -0.05, y: 0.0 }, Point { x: 0.05, y: 0.0 }] }
+  toy = usual_with([Point { x: -0.05, y: 0.0 }, Point { x: 0.05, y: 0.0 }])
   expect swing_all(toy, [Point { x: 0.0, y: 0.0 }]) == [:settled(0, 0)]
 }
 
 test "a frozen bob doesn't drift to another magnet" {
   // It's released nearer to the first, and the other two pull it away.
   magnets = [0.0, 0.15, 0.2].map(x => Point { x: F32(x), y: 0.0 })
-  expect swing_all(Desk { ..usual, magnets }, [Point { x: 0.07, y: 0.0 }]) == [:settled(0, 0)]
+  expect swing_all(usual_with(magnets), [Point { x: 0.07, y: 0.0 }]) == [:settled(0, 0)]
 }
 
 test "a bob settles over one magnet though its distance to another overflows" {
   magnets: desk.Magnets = [Point { x: 3e38, y: 0.0 }, Point { x: -3e38, y: 0.0 }]
-  expect swing_all(Desk { ..usual, magnets }, magnets) == [:settled(0, 0), :settled(1, 0)]
+  expect swing_all(usual_with(magnets), magnets) == [:settled(0, 0), :settled(1, 0)]
 }
 
 test "bobs that start out of range, or near its edge, end as they do alone" {
   // The friction brings them back in time.
-  toy = Desk { magnets: desk.ring(4), friction: 1.4, max_steps: 4000 }
+  toy = Desk(desk.ring(4), friction: 1.4, max_steps: 4000)
   starts = [9.9e5, 1e6, 1e8, 1e10, 1e19, 1e30].map(far => Point { x: F32(far), y: 0.5 })
   expect swing_all(toy, starts).all(outcome => outcome is :settled(_, _))
   expect_plain_outcomes(toy, padded(toy, starts))
@@ -128,7 +128,7 @@ test "thousands of bobs that are out of range are each reported once" {
     Point { x: 1e7, y: 0.0 }
   })
 
-  expect_plain_outcomes(Desk { ..usual, max_steps: 3 }, starts)
+  expect_plain_outcomes(usual.with_limit(3), starts)
 }
 
 test "a lane that's used again keeps nothing from its last swing" {
@@ -137,5 +137,5 @@ test "a lane that's used again keeps nothing from its last swing" {
   far = scattered(edit rng, 2 * lane_count, 3.0)
   starts = far.flat_map(start => [start, usual.magnets[0], Point { x: 0.02, y: 1.11 }])
   max_steps = each(0, burst_steps - 1, burst_steps, burst_steps + 1, 100)
-  expect_plain_outcomes(Desk { ..usual, max_steps: u32(max_steps) }, starts)
+  expect_plain_outcomes(usual.with_limit(u32(max_steps)), starts)
 }

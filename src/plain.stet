@@ -67,7 +67,7 @@ pub fn swing(toy: Desk, start: Point) -> Outcome {
 
 // The limit only cuts swings off. Any limit that a swing fits in gives it the same winner.
 pub proof fn limit_never_changes_a_winner(toy: Desk, start: Point, other_limit: u32) {
-  spec other = Desk { ..toy, max_steps: other_limit }
+  spec other = toy.with_limit(other_limit)
   claim if swing(toy, start) is :settled(winner, steps) {
     swing(other, start) == if steps <= other_limit { :settled(winner, steps) } else { :unsettled }
   }

@@ -1,7 +1,5 @@
 import random
-import ./samples { scattered }
-
-const usual = Desk { magnets: desk.ring(3), friction: 0.2, max_steps: 2000 }
+import ./samples { scattered, usual, usual_with }
 
 fn at(x: F32, y: F32) -> Point { Point { x, y } }
 
@@ -25,12 +23,12 @@ test "it takes both being slow and being close" {
 }
 
 test "a bob that stops between two magnets never settles" {
-  toy = Desk { ..usual, magnets: [at(-1.0, 0.0), at(1.0, 0.0)] }
+  toy = usual_with([at(-1.0, 0.0), at(1.0, 0.0)])
   expect swing(toy, at(0.0, 2.0)) == :unsettled
 }
 
 test "the nearer of two close magnets wins, and the first on a tie" {
-  toy = Desk { ..usual, magnets: [at(-0.05, 0.0), at(0.05, 0.0)] }
+  toy = usual_with([at(-0.05, 0.0), at(0.05, 0.0)])
   expect swing(toy, at(0.01, 0.0)) == :settled(1, 0)
   expect swing(toy, at(0.0, 0.0)) == :settled(0, 0)
 }
@@ -38,8 +36,8 @@ test "the nearer of two close magnets wins, and the first on a tie" {
 test "the last step that's allowed counts, and the next doesn't" {
   start = at(2.0, 1.5)
   :settled(winner, steps) = swing(usual, start) else panic("it should settle")
-  expect swing(Desk { ..usual, max_steps: steps }, start) == :settled(winner, steps)
-  expect swing(Desk { ..usual, max_steps: steps - 1 }, start) == :unsettled
+  expect swing(usual.with_limit(steps), start) == :settled(winner, steps)
+  expect swing(usual.with_limit(steps - 1), start) == :unsettled
 }
 
 test "numbers that overflow never crown a magnet" {
@@ -49,7 +47,7 @@ test "numbers that overflow never crown a magnet" {
 // The harm in stopping early would be a winner that the bob later leaves.
 test "over a ring, a bob that's left to swing on stays with its winner" (column: u8, row: u8) {
   magnets = desk.ring(each(1..=desk.max_magnets))
-  toy = Desk { ..usual, magnets, friction: each(0.1, 0.2, 1.0, 5.0) }
+  toy = Desk(magnets, friction: each(0.1, 0.2, 1.0, 5.0), max_steps: usual.max_steps)
   start = at(F32(column) / 42.0 - 3.01, F32(row) / 42.0 - 2.97)
   :settled(winner, steps) = swing(toy, start) else return
   var bob = Bob { x: start.x, y: start.y }
@@ -70,7 +68,7 @@ test "on any desk, a magnet wins just the swings that end over it" {
   var rng = random.new(each(0..60))
   count = 1 + rng.below(desk.max_magnets)
   magnets = scattered(edit rng, count, each(0.2, 0.8, 1.5, 3.0))
-  toy = Desk { magnets, friction: F32(0.1 + rng.float().powi(3)), max_steps: 6000 }
+  toy = Desk(magnets, friction: F32(0.1 + rng.float().powi(3)), max_steps: 6000)
   for start in scattered(edit rng, 6, 3.0) + magnets {
     winner: Int? = if swing(toy, start) is :settled(magnet, _) { Int(magnet) } else { none }
     expect winner == final_magnet(toy, start)
@@ -126,7 +124,7 @@ test "a swing that's dying away doesn't leave the processor with numbers that un
     [at(p, q), at(-p, -q)],
     [at(p, q), at(-p, q), at(p, -q), at(-p, -q)],
   )
-  toy = Desk { ..usual, magnets, friction: 0.5 + F32(friction) / 10.0 }
+  toy = Desk(magnets, friction: 0.5 + F32(friction) / 10.0, max_steps: usual.max_steps)
   var bob = Bob { x: F32(column) / 42.0 - 3.01, y: F32(row) / 42.0 - 2.97 }, slow_steps = 0
   for _ in 0..6000 {
     if bob.resting_over(magnets) is not none { break }

@@ -10,7 +10,7 @@ test "each pixel is its own swing's color, however the work is cut up" (
   method: Method,
   batch_size: u8,
 ) {
-  toy = Desk { magnets: desk.ring(magnets), friction: 0.5, max_steps: 250 }
+  toy = Desk(desk.ring(magnets), friction: 0.5, max_steps: 250)
   frame = View { width, height, center: Point { x: 0.3, y: 0.1 }, zoom: 1.5 }
   var file = List<u8>()
   tally = Poster { toy, view: frame, method }.draw(bytes => file.extend(bytes), Int(batch_size) + 1)
@@ -25,7 +25,7 @@ test "each pixel is its own swing's color, however the work is cut up" (
 }
 
 test "pixels keep their places across several jobs" {
-  toy = Desk { magnets: desk.ring(5), friction: 0.2, max_steps: 8 }
+  toy = Desk(desk.ring(5), friction: 0.2, max_steps: 8)
   frame = View { width: 75, height: 60, center: Point { x: 0.0, y: 0.0 }, zoom: 2.5 }
   expect jobs_of(0, frame.pixel_count(), frame.width).size > 2
   var file = List<u8>()

@@ -3,7 +3,9 @@ import random
 import ./desk { Desk, Outcome, Point }
 import ./plain
 
-pub const usual = Desk { magnets: desk.ring(3), friction: 0.2, max_steps: 2000 }
+pub const usual = usual_with(desk.ring(3))
+
+pub fn usual_with(magnets: desk.Magnets) -> Desk { Desk(magnets, friction: 0.2, max_steps: 2000) }
 
 pub fn scattered(edit rng: random.Rng, count: Size, reach: F64) -> List<Point> {
   var points = List<Point>()

@@ -42,7 +42,7 @@ fn sample(view: View) -> List<Point> {
 // Whether this swing has a winner, but comes to rest somewhere else.
 fn strays(toy: Desk, start: Point) -> Bool {
   :settled(winner, steps) = plain.swing(toy, start) else return false
-  braked = Desk { ..toy, friction: max(toy.friction, braking_friction) }
+  braked = Desk(toy.magnets, max(toy.friction, braking_friction), toy.max_steps)
   var bob = Bob { x: start.x, y: start.y }
   for _ in 0..Int(steps) + free_steps { bob = bob.stepped(toy) }
   for _ in 0..braking_steps { bob = bob.stepped(braked) }

@@ -1,5 +1,5 @@
 import ./png { Side }
-import ./samples { usual }
+import ./samples { usual, usual_with }
 
 fn view_of(width: Side, height: Side) -> View {
   View { width, height, center: Point { x: 0.0, y: 0.0 }, zoom: 1.0 }
@@ -14,15 +14,18 @@ test "a large poster's share is close to the true one" {
   // Following all 262,144 swings gives 31%.
   magnets = [0.0, 0.5, 1.0].map(x => Point { x: F32(x), y: 0.0 })
   starts = sample(view_of(512, 512))
-  count = starts.count(start => strays(Desk { ..usual, magnets }, start))
+  count = starts.count(start => strays(usual_with(magnets), start))
   expect 26 <= 100 * count / starts.size <= 36
 }
 
 test "a bob that only wobbles over its winner hasn't strayed" {
-  expect not strays(Desk { ..usual, friction: 0.0 }, Point { x: 0.0, y: 1.09 })
+  expect not strays(Desk(usual.magnets, friction: 0.0, max_steps: usual.max_steps), Point {
+    x: 0.0,
+    y: 1.09,
+  })
 }
 
 test "a bob that gravity pulls off a far magnet has strayed" {
   far = Point { x: 6.0, y: 0.0 }
-  expect strays(Desk { ..usual, magnets: [far] }, far)
+  expect strays(usual_with([far]), far)
 }
