@@ -4,6 +4,7 @@
 // friction slows it, and a magnet at an offset d pulls it by strength * d / (|d|^2 + height^2)^2.
 import math { tau }
 import ./hollows { Hollow }
+import ./model
 
 pub const time_step: F32 = 0.04
 pub const height_squared: F32 = 0.16
@@ -31,6 +32,7 @@ pub type Desk {
   pub readonly friction: Friction,
   pub readonly max_steps: u32,
 }
+  claim every hollow in @hollows { model.has_right_magnet(hollow, @magnets) }
 
 pub type Outcome = settled(magnet: MagnetIndex, steps: u32) | unsettled
 

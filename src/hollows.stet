@@ -5,6 +5,7 @@
 // rounding of its height in F32.
 import math { tau }
 import ./desk { MagnetIndex, Magnets, Point }
+import ./model
 import ./plain { Bob }
 
 // A bottom is looked for from each point of this grid around each magnet.
@@ -63,6 +64,8 @@ fn energy(bob: Bob, magnets: Magnets) -> F64 {
 
 // The hollows whose bottoms are close to a magnet.
 pub fn survey(magnets: Magnets) -> List<Hollow> {
+  claim every hollow in result { model.has_right_magnet(hollow, magnets) }
+
   is_ring = magnets == desk.ring(magnets.size)
   var found = List<Hollow>()
   for start in search_starts(magnets) {
@@ -110,6 +113,8 @@ fn bottom_near(start: Spot, magnets: Magnets) -> Spot? {
 
 // The nearest magnet, and on a tie the first, if it's close.
 fn magnet_over(bottom: Spot, magnets: Magnets) -> MagnetIndex? {
+  claim if result is some(winner) { model.is_nearest(bottom, magnets, winner) }
+
   for index, magnet in magnets {
     distance = bottom.distance_to(magnet)
     is_beaten = magnets.any(other => bottom.distance_to(other) + tie_width < distance)

@@ -1,7 +1,7 @@
 // Finishes the swings that pipeline.stet leaves over, side by side, one in each SIMD lane. Each
 // lane does plain.stet's arithmetic in plain.stet's order, so make any change to it there first.
 import masks
-import ./desk { Desk, MagnetIndex, Magnets, Outcome, Point, Report }
+import ./desk { Desk, Magnets, Outcome, Point, Report }
 import ./model
 import ./plain { Bob }
 
@@ -38,12 +38,29 @@ pub spec fn Swing.due(self, toy: Desk) -> Report {
 // How the swing has ended, or none if it goes on.
 pub inline fn Swing.outcome(self, toy: Desk) -> Outcome? {
   claim if result is some(outcome) { outcome == @due(toy).outcome }
+  claim if result is none { @steps_left > 0 and model.winner_of(toy, @bob()) is none }
 
-  if @bob().resting_over(toy.magnets) is some(winner) {
+  if @bob().resting_over(toy) is some(winner) {
     return :settled(winner, toy.max_steps - @steps_left)
   }
 
   if @steps_left == 0 { :unsettled } else { none }
+}
+
+// Steps the swing by itself while its bob pauses over a magnet, since it may settle at any of those
+// steps. Returns none if the bob moves on.
+simd fn Swing.follow_pause(edit self, toy: Desk) -> Outcome? {
+  claim @due(toy) == (old self).due(toy)
+  claim if result is some(outcome) { outcome == @due(toy).outcome }
+
+  loop {
+    invariant @due(toy) == (old self).due(toy)
+
+    if @outcome(toy) is some(outcome) { return outcome }
+    Bob { x, y, vx, vy } = @bob().stepped(toy)
+    self = Swing { index: @index, x, y, vx, vy, steps_left: @steps_left - 1 }
+    if not @bob().is_paused(toy.magnets) { return none }
+  }
 }
 
 // Follows each swing to its end.
@@ -57,23 +74,23 @@ pub fn finish_all(toy: Desk, swings: [Swing]) -> List<Report> {
   loop {
     invariant lanes.keeps_track(toy, swings, swing_in, reports, loaded)
     invariant finished + swing_in.count(held => held is not none) == loaded
-    invariant every k in 0..lane_count {
-      if has_bit32(frozen, k) { lanes.is_frozen(k, toy) }
-    }
 
-    // Each frozen lane hands in its result, and takes the next swing if there is one.
+    // Each frozen lane goes on, or else hands in its result and takes the next swing.
     while frozen != 0 {
       invariant lanes.keeps_track(toy, swings, swing_in, reports, loaded)
       invariant finished + swing_in.count(held => held is not none) == loaded
-      invariant every k in 0..lane_count {
-        if has_bit32(frozen, k) { lanes.is_frozen(k, toy) }
-      }
 
       lane = frozen.trailing_zeros()
-      proof lowest_bit(frozen)
       frozen &= frozen - 1
-      if swing_in[lane].take() is some(at) {
-        reports[at].outcome = lanes.outcome(lane, toy)
+      if swing_in[lane] is some(at) {
+        var swing = lanes.swing(lane, swings[at].index)
+        outcome = swing.follow_pause(toy) else {
+          lanes.load(lane, swing)
+          continue
+        }
+
+        reports[at].outcome = outcome
+        swing_in[lane] = none
         finished += 1
       }
 
@@ -94,9 +111,13 @@ fn Lanes.load(edit self, lane: Lane, swing: Swing) {
   @steps_left[lane] = swing.steps_left
 }
 
+fn Lanes.swing(self, k: Lane, index: Size) -> Swing {
+  Swing { index, x: @x[k], y: @y[k], vx: @vx[k], vy: @vy[k], steps_left: @steps_left[k] }
+}
+
 // Takes a burst of steps, and returns a bit for each lane that was frozen in the last of them. A
-// lane is frozen once it has settled or has no steps left. It then doesn't change, so the same test
-// freezes it again at each later step.
+// lane is frozen once its bob is slow and close, or it has no steps left. It then doesn't change,
+// so the same test freezes it again at each later step.
 simd fn Lanes.advance(edit self, toy: Desk) -> u32 {
   claim every k in 0..lane_count { @fate(k, toy) == (old self).fate(k, toy) }
   claim every k in 0..lane_count {
@@ -175,37 +196,6 @@ inline fn Lanes.pulls(self, magnets: Magnets) -> Pulls {
   Pulls { pull_x, pull_y, nearest }
 }
 
-// How a frozen lane's swing ended. The winner is found here, once, to keep it out of the hot loop.
-fn Lanes.outcome(self, lane: Lane, toy: Desk) -> Outcome {
-  proved require @is_frozen(lane, toy)
-  claim result == @fate(lane, toy)
-
-  is_slow = @vx[lane].mul_add(@vx[lane], @vy[lane] * @vy[lane]) < desk.slow_squared
-  if is_slow and close_magnet(toy.magnets, @x[lane], @y[lane]) is some(magnet) {
-    :settled(magnet, toy.max_steps - @steps_left[lane])
-  } else {
-    :unsettled
-  }
-}
-
-// The nearest magnet, if it's close.
-pub fn close_magnet(magnets: Magnets, x: F32, y: F32) -> MagnetIndex? {
-  claim result == model.closest(x, y, magnets, magnets.size)
-
-  var winner: MagnetIndex? = none, nearest = desk.close_squared
-  for index, magnet in magnets {
-    invariant winner == model.closest(x, y, magnets, index)
-    invariant identical(nearest, model.gap_to_beat(x, y, magnets, winner))
-
-    dx = magnet.x - x
-    dy = magnet.y - y
-    distance = dx.mul_add(dx, dy * dy)
-    if distance < nearest { (winner, nearest) = (index, distance) }
-  }
-
-  winner
-}
-
 // The terms of the claims above.
 
 spec fn Lanes.bob(self, k: Lane) -> Bob { Bob { x: @x[k], y: @y[k], vx: @vx[k], vy: @vy[k] } }
@@ -215,9 +205,7 @@ spec fn Lanes.fate(self, k: Lane, toy: Desk) -> Outcome {
 }
 
 spec fn Lanes.is_frozen(self, k: Lane, toy: Desk) -> Bool {
-  @steps_left[k] == 0
-    or (model.is_slow(@bob(k))
-      and model.closest(@x[k], @y[k], toy.magnets, toy.magnets.size) is not none)
+  @steps_left[k] == 0 or model.is_paused(@bob(k), toy.magnets)
 }
 
 // A frozen lane has stayed put, and any other has taken the plain step.
@@ -235,10 +223,8 @@ spec fn Pulls.are_of(self, lanes: Lanes, k: Lane, magnets: Magnets, count: Int) 
   (x, y) = (lanes.x[k], lanes.y[k])
   0 <= count <= magnets.size
     and identical(Point { x: @pull_x[k], y: @pull_y[k] }, model.pull_of(x, y, magnets, count))
-    and identical(
-      @nearest[k],
-      model.gap_to_beat(x, y, magnets, model.closest(x, y, magnets, count)),
-    )
+    and @nearest[k] <= 0.01
+    and (@nearest[k] < 0.01) == model.is_close_to_any(x, y, magnets, count)
 }
 
 // Each swing that has been loaded is either in a lane, with its fate unchanged, or rightly

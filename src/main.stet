@@ -4,7 +4,6 @@ import io
 import ./desk { Desk, Point }
 import ./png
 import ./poster { Poster, Tally }
-import ./strays
 import ./view { View }
 
 // That call replaces a file whole or not at all, so a run that fails leaves the old poster.
@@ -51,11 +50,5 @@ fn main() -> u8 {
   }
 
   io.print_error(plan.legend(tally))
-
-  // Over a ring, the bob stays with its winner.
-  if not options.placed.is_empty() and strays.warning(plan.toy, plan.view) is some(warning) {
-    io.print_error(warning)
-  }
-
   0
 }

@@ -1,9 +1,6 @@
 // These tests run the real main on a simulated machine.
-import random
 import server/scenarios { CommandResult, check_all_or_nothing, read_file_bytes, run_command }
 import ./decoders { Picture, read_png }
-import ./plain { Bob }
-import ./samples
 
 const red: [u8; 3] = [255, 92, 70]
 const white: [u8; 3] = [255, 255, 255]
@@ -73,45 +70,16 @@ test "a magnet that the bob only pauses over wins nothing" with scenarios {
   })
 }
 
-test "it warns if the poster shows magnets that the bob only pauses over" with scenarios {
+test "crowded magnets win the swings that end nearest to them" with scenarios {
+  (options, share) = each(
+    ("--magnet 0,0 --magnet 0.65,0 --magnet -0.5,1 --steps 4000", "yellow  16.32%"),
+    ("--magnet 0.6,0 --magnet 0.5,0 --steps 4000", "yellow 100.00%"),
+    ("--magnet 0,0 --magnet 0,0", "red    100.00%"),
+    ("--magnet 0.25,0 --magnet -0.25,0 --steps 100", "white  100.00%  not settled after 100 steps"),
+  )
   with_tool(() => {
-    // Wherever it's released, the bob ends up over the middle one.
-    outcome = run_command("out.png --magnet 0,0 --magnet 0.5,0 --magnet 1,0 --width 8 --height 8")
-    expect outcome.exit_code == 0
-    expect outcome.stderr == """
-      red     18.75%  magnet at 0.00, 0.00
-      yellow  71.88%  magnet at 0.50, 0.00
-      teal     9.38%  magnet at 1.00, 0.00
-      white    0.00%  not settled after 2,000 steps
-      warning: about 28% of the pixels show a magnet that the bob only pauses over.
-      Try the magnets further apart, or nearer to the middle.
-
-      """
-  })
-}
-
-// How many pixels have a winner that the bob isn't over after swinging for four minutes.
-fn count_misleading(toy: Desk, frame: View) -> Int {
-  starts = List.filled_by(frame.pixel_count(), pixel => frame.release_point(pixel))
-  starts.count(start => {
-    :settled(winner, _) = plain.swing(toy, start) else return false
-    var bob = Bob { x: start.x, y: start.y }
-    for _ in 0..6000 { bob = bob.stepped(toy) }
-    bob.resting_over(toy.magnets) != winner
-  })
-}
-
-test "there's a warning just when a winner isn't where its bob ends up" with scenarios {
-  var rng = random.new(each(0..40))
-  count = 1 + rng.below(5)
-  magnets = samples.scattered(edit rng, count, 1.5)
-  toy = Desk(magnets, friction: F32(0.1 + rng.float().powi(3)), max_steps: 2000)
-  frame = View { width: 6, height: 5, center: Point { x: 0.0, y: 0.0 }, zoom: 1.0 }
-  placed = magnets.map(magnet => "--magnet {magnet}").join(" ")
-  with_tool(() => {
-    outcome = run_command("out.png {placed} --friction {toy.friction} --width 6 --height 5")
-    expect outcome.exit_code == 0
-    expect outcome.stderr.contains("warning") == (count_misleading(toy, frame) > 0)
+    legend = legend_of(options)
+    expect legend.contains(share) and legend.ends_with(" steps\n")
   })
 }
 

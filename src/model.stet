@@ -1,24 +1,27 @@
 // What a swing's outcome has to be. The claims of the plain and the fast versions are in these
 // terms.
 //
-// It calls none of the program's functions and has its own numbers, so that a slip in one shows.
+// It has its own arithmetic and numbers, so that a slip in the program's shows. The exception is
+// where the hollows are and which bobs they trap, which is tested against swings that are left to
+// end.
 import ./desk { Desk, MagnetIndex, Magnets, Outcome, Point }
+import ./hollows { Hollow, Spot }
 import ./plain { Bob }
 
-// A magnet wins within the limit, at the first moment that the bob is slow and close to one. A
-// swing is unsettled only if there's no such moment.
+// A magnet wins within the limit, at the first moment that the bob is slow and close to it, and
+// trapped in a hollow of its own. A swing is unsettled only if there's no such moment.
 pub spec fn is_outcome(toy: Desk, start: Point, outcome: Outcome) -> Bool {
   match outcome {
     :settled(winner, steps) => steps <= toy.max_steps
       and lasts(toy, start, steps)
-      and wins(bob_after(toy, start, steps), toy.magnets, winner)
+      and winner_of(toy, bob_after(toy, start, steps)) == winner
     :unsettled => lasts(toy, start, toy.max_steps + 1)
   }
 }
 
 // The swing doesn't settle in fewer steps than this.
 pub spec fn lasts(toy: Desk, start: Point, steps: Int) -> Bool {
-  every n in 0..steps { not is_settled(bob_after(toy, start, n), toy.magnets) }
+  every n in 0..steps { winner_of(toy, bob_after(toy, start, n)) is none }
 }
 
 // The swing has brought the bob here in this many steps, without settling on the way.
@@ -26,20 +29,50 @@ pub spec fn reaches(toy: Desk, start: Point, bob: Bob, steps: Int) -> Bool {
   steps >= 0 and identical(bob, bob_after(toy, start, steps)) and lasts(toy, start, steps)
 }
 
-pub spec fn is_settled(bob: Bob, magnets: [Point]) -> Bool {
-  is_slow(bob) and any i in 0..magnets.size { is_close(bob.x, bob.y, magnets[i]) }
+pub spec fn winner_of(toy: Desk, bob: Bob) -> MagnetIndex? {
+  if is_slow(bob) { holder(toy.magnets, toy.hollows, bob, 0) } else { none }
 }
 
-pub spec fn wins(bob: Bob, magnets: [Point], winner: Int) -> Bool {
-  is_slow(bob) and is_closest(bob.x, bob.y, magnets, winner)
+// Of the hollows from this one on, the magnet of the first that has the bob trapped and close to
+// it.
+pub spec fn holder(magnets: Magnets, hollows: [Hollow], bob: Bob, from: Int) -> MagnetIndex? {
+  decreases hollows.size - from
+  claim if result is some(m) { m < magnets.size and is_close(bob.x, bob.y, magnets[m]) }
+
+  hollow = try hollows.get(from)
+  magnet = try magnets.get(hollow.magnet)
+  if is_close(bob.x, bob.y, magnet) and hollow.traps(bob, magnets) { return hollow.magnet }
+  holder(magnets, hollows, bob, from + 1)
 }
 
-// This magnet is close, no other is nearer, and none that's listed before it is as near.
-pub spec fn is_closest(x: F32, y: F32, magnets: [Point], winner: Int) -> Bool {
-  0 <= winner < magnets.size and is_close(x, y, magnets[winner]) and every i in 0..magnets.size {
-    (gap, winning_gap) = (gap_squared(x, y, magnets[i]), gap_squared(x, y, magnets[winner]))
-    if i < winner { not (gap <= winning_gap) } else { not (gap < winning_gap) }
-  }
+pub spec fn has_right_magnet(hollow: Hollow, magnets: [Point]) -> Bool {
+  is_nearest(hollow.bottom, magnets, hollow.magnet)
+}
+
+// This magnet is within 0.1 of the bottom, and is the first that has no other nearer to it.
+pub spec fn is_nearest(bottom: Spot, magnets: [Point], winner: Int) -> Bool {
+  0 <= winner < magnets.size
+    and distance(bottom, magnets[winner]) < 0.1
+    and not is_beaten(bottom, magnets, magnets[winner])
+    and every i in 0..winner { is_beaten(bottom, magnets, magnets[i]) }
+}
+
+pub spec fn is_beaten(bottom: Spot, magnets: [Point], magnet: Point) -> Bool {
+  any other in magnets { distance(bottom, other) + 1e-8 < distance(bottom, magnet) }
+}
+
+spec fn distance(bottom: Spot, magnet: Point) -> F64 {
+  (dx, dy) = (F64(magnet.x) - bottom.x, F64(magnet.y) - bottom.y)
+  (dx * dx + dy * dy).sqrt()
+}
+
+// Only a bob that's slow and close to some magnet can have a winner.
+pub spec fn is_paused(bob: Bob, magnets: [Point]) -> Bool {
+  is_slow(bob) and is_close_to_any(bob.x, bob.y, magnets, magnets.size)
+}
+
+pub spec fn is_close_to_any(x: F32, y: F32, magnets: [Point], count: Int) -> Bool {
+  any i in 0..min(count, magnets.size) { is_close(x, y, magnets[i]) }
 }
 
 pub spec fn is_slow(bob: Bob) -> Bool { bob.vx.mul_add(bob.vx, bob.vy * bob.vy) < 0.04 }
@@ -94,46 +127,15 @@ pub proof fn has_one_outcome(toy: Desk, start: Point, a: Outcome, b: Outcome) {
   claim a == b
 }
 
-// A search for the closest magnet has looked at `seen` of them, and the next has to beat `to_beat`.
-pub spec fn leads(x: F32, y: F32, magnets: [Point], seen: Int, leader: Int?, to_beat: F32) -> Bool {
-  seen <= magnets.size
-    and (every i in 0..seen { not (gap_squared(x, y, magnets[i]) < to_beat) })
-    and match leader {
-      some(m) => 0 <= m < seen
-        and identical(to_beat, gap_squared(x, y, magnets[m]))
-        and to_beat < 0.01
-        and every i in 0..m { not (gap_squared(x, y, magnets[i]) <= to_beat) }
-      none => to_beat == 0.01
-    }
-}
-
 // How a swing will end, if it has brought the bob here in this many steps without settling. The
 // fast code is proved by showing that nothing it does to a swing changes this.
 pub spec fn fate(toy: Desk, bob: Bob, steps: Int) -> Outcome {
   decreases toy.max_steps + 1 - steps
 
   if steps > toy.max_steps { return :unsettled }
-  if is_slow(bob) and closest(bob.x, bob.y, toy.magnets, toy.magnets.size) is some(winner) {
-    return :settled(winner, u32(max(steps, 0)))
-  }
+  if winner_of(toy, bob) is some(winner) { return :settled(winner, u32(max(steps, 0))) }
 
   fate(toy, step(toy, bob), steps + 1)
-}
-
-// The closest of the first `count` magnets, if any of them is close.
-pub spec fn closest(x: F32, y: F32, magnets: Magnets, count: Int) -> MagnetIndex? {
-  require 0 <= count <= magnets.size
-  claim if result is some(m) { m < count }
-  claim leads(x, y, magnets, count, result, gap_to_beat(x, y, magnets, result))
-
-  if count == 0 { return none }
-  leader = closest(x, y, magnets, count - 1)
-  is_nearer = gap_squared(x, y, magnets[count - 1]) < gap_to_beat(x, y, magnets, leader)
-  if is_nearer { count - 1 } else { leader }
-}
-
-pub spec fn gap_to_beat(x: F32, y: F32, magnets: [Point], leader: Int?) -> F32 {
-  if leader is some(m) and 0 <= m < magnets.size { gap_squared(x, y, magnets[m]) } else { 0.01 }
 }
 
 pub proof fn fate_is_plain(toy: Desk, start: Point) {
@@ -150,7 +152,7 @@ proof fn fate_keeps_the_rules(toy: Desk, start: Point, steps: Int) {
   decreases toy.max_steps + 1 - steps
   claim is_outcome(toy, start, fate(toy, bob_after(toy, start, steps), steps))
 
-  if steps <= toy.max_steps and not is_settled(bob_after(toy, start, steps), toy.magnets) {
+  if steps <= toy.max_steps and winner_of(toy, bob_after(toy, start, steps)) is none {
     fate_keeps_the_rules(toy, start, steps + 1)
   }
 }

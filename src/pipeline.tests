@@ -102,15 +102,21 @@ test "a tie goes to the first magnet" {
   expect swing_all(toy, [Point { x: 0.0, y: 0.0 }]) == [:settled(0, 0)]
 }
 
-test "a frozen bob doesn't drift to another magnet" {
+test "a bob that's frozen over the wrong magnet goes on from where it was" {
   // It's released nearer to the first, and the other two pull it away.
-  magnets = [0.0, 0.15, 0.2].map(x => Point { x: F32(x), y: 0.0 })
-  expect swing_all(usual_with(magnets), [Point { x: 0.07, y: 0.0 }]) == [:settled(0, 0)]
+  toy = usual_with([0.0, 0.15, 0.2].map(x => Point { x: F32(x), y: 0.0 }))
+  starts = [0.07, 0.02].map(x => Point { x: F32(x), y: 0.0 })
+  expect swing_all(toy, starts) is [:settled(1, 0), :settled(1, steps)] and steps > 0
+  expect_plain_outcomes(toy, starts)
 }
 
 test "a bob settles over one magnet though its distance to another overflows" {
-  magnets: desk.Magnets = [Point { x: 3e38, y: 0.0 }, Point { x: -3e38, y: 0.0 }]
-  expect swing_all(usual_with(magnets), magnets) == [:settled(0, 0), :settled(1, 0)]
+  (near, far) = (Point { x: 0.0, y: 1.0 }, Point { x: 3e38, y: 0.0 })
+  expect swing_all(usual_with([far, near]), [near]) == [:settled(1, 0)]
+
+  // Gravity pulls a bob off magnets like these.
+  magnets: desk.Magnets = [far, Point { x: -3e38, y: 0.0 }]
+  expect swing_all(usual_with(magnets), magnets) == [:unsettled, :unsettled]
 }
 
 test "bobs that start out of range, or near its edge, end as they do alone" {

@@ -12,7 +12,7 @@ inline fn Bob.distance_squared(self, magnet: Point) -> F32 {
 }
 
 // One step of semi-implicit Euler: the forces change the velocity, which then moves the bob.
-pub fn Bob.stepped(self, toy: Desk) -> Bob {
+pub inline fn Bob.stepped(self, toy: Desk) -> Bob {
   claim identical(result, model.step(toy, self))
 
   var pull_x = F32(0), pull_y = F32(0)
@@ -30,21 +30,33 @@ pub fn Bob.stepped(self, toy: Desk) -> Bob {
   Bob { x: vx.mul_add(desk.time_step, @x), y: vy.mul_add(desk.time_step, @y), vx, vy }
 }
 
-// The magnet that the bob has settled over, if any.
-pub inline fn Bob.resting_over(self, magnets: Magnets) -> MagnetIndex? {
-  claim (result is not none) == model.is_settled(self, magnets)
-  claim if result is some(winner) { model.wins(self, magnets, winner) }
+inline fn Bob.speed_squared(self) -> F32 { @vx.mul_add(@vx, @vy * @vy) }
 
-  if not (@vx.mul_add(@vx, @vy * @vy) < desk.slow_squared) { return none }
-  var winner: MagnetIndex? = none, nearest = desk.close_squared
-  for index, magnet in magnets {
-    invariant model.leads(@x, @y, magnets, index, winner, nearest)
+inline fn Bob.is_close_to(self, magnet: Point) -> Bool {
+  @distance_squared(magnet) < desk.close_squared
+}
 
-    distance = @distance_squared(magnet)
-    if distance < nearest { (winner, nearest) = (index, distance) }
+// Whether the bob is slow and close to a magnet. It may only be turning round.
+pub inline fn Bob.is_paused(self, magnets: Magnets) -> Bool {
+  claim result == model.is_paused(self, magnets)
+
+  @speed_squared() < desk.slow_squared and magnets.any(magnet => @is_close_to(magnet))
+}
+
+// The magnet that the bob has settled over for good, if any.
+pub inline fn Bob.resting_over(self, toy: Desk) -> MagnetIndex? {
+  claim result == model.winner_of(toy, self)
+
+  if not (@speed_squared() < desk.slow_squared) { return none }
+  for done, hollow in toy.hollows {
+    invariant model.winner_of(toy, self) == model.holder(toy.magnets, toy.hollows, self, done)
+
+    if @is_close_to(toy.magnets[hollow.magnet]) and hollow.traps(self, toy.magnets) {
+      return hollow.magnet
+    }
   }
 
-  winner
+  none
 }
 
 // Releases the bob from rest at `start`, and follows it until it settles or runs out of steps.
@@ -58,7 +70,7 @@ pub fn swing(toy: Desk, start: Point) -> Outcome {
     // No earlier moment was passed over, which is why the one that's found is the first.
     invariant steps <= toy.max_steps and model.reaches(toy, start, bob, steps)
 
-    if bob.resting_over(toy.magnets) is some(winner) { return :settled(winner, steps) }
+    if bob.resting_over(toy) is some(winner) { return :settled(winner, steps) }
     if steps == toy.max_steps { return :unsettled }
     bob = bob.stepped(toy)
     steps += 1

@@ -16,10 +16,10 @@ test "a bob that's released near a magnet falls to it" {
 }
 
 test "it takes both being slow and being close" {
-  expect Bob { x: 0.0, y: 1.09, vx: 0.19 }.resting_over(usual.magnets) == 0
-  expect Bob { x: 0.0, y: 1.11, vx: 0.19 }.resting_over(usual.magnets) is none
-  expect Bob { x: 0.0, y: 1.09, vx: 0.21 }.resting_over(usual.magnets) is none
-  expect Bob { x: 0.0, y: 1.0, vx: 0.15, vy: -0.15 }.resting_over(usual.magnets) is none
+  expect Bob { x: 0.0, y: 1.09, vx: 0.19 }.resting_over(usual) == 0
+  expect Bob { x: 0.0, y: 1.11, vx: 0.19 }.resting_over(usual) is none
+  expect Bob { x: 0.0, y: 1.09, vx: 0.21 }.resting_over(usual) is none
+  expect Bob { x: 0.0, y: 1.0, vx: 0.15, vy: -0.15 }.resting_over(usual) is none
 }
 
 test "a bob that stops between two magnets never settles" {
@@ -27,10 +27,25 @@ test "a bob that stops between two magnets never settles" {
   expect swing(toy, at(0.0, 2.0)) == :unsettled
 }
 
-test "the nearer of two close magnets wins, and the first on a tie" {
+test "the magnet that's nearer to the resting place wins, and the first on a tie" {
+  expect swing(usual_with([at(0.6, 0.0), at(0.5, 0.0)]), at(0.59, 0.0)) == :settled(1, 0)
   toy = usual_with([at(-0.05, 0.0), at(0.05, 0.0)])
-  expect swing(toy, at(0.01, 0.0)) == :settled(1, 0)
+  expect swing(toy, at(0.01, 0.0)) == :settled(0, 0)
   expect swing(toy, at(0.0, 0.0)) == :settled(0, 0)
+
+  // This one starts close only to the loser.
+  expect swing(toy, at(0.06, 0.0)) is :settled(0, steps) and steps > 0
+}
+
+test "on a ring, slow and close is enough" (seed: u32) {
+  var rng = random.new(seed)
+  toy = usual_with(desk.ring(each(1..=desk.max_magnets)))
+  for index, magnet in toy.magnets {
+    [off, speed] = scattered(edit rng, 2, 0.1) else panic("there are two")
+    bob = Bob { x: magnet.x + off.x, y: magnet.y + off.y, vx: 2.0 * speed.x, vy: 2.0 * speed.y }
+    expect (bob.resting_over(toy) == index) == bob.is_paused(toy.magnets)
+    expect Bob { x: 1.099 * magnet.x, y: 1.099 * magnet.y, vx: 0.199 }.resting_over(toy) == index
+  }
 }
 
 test "the last step that's allowed counts, and the next doesn't" {
@@ -52,7 +67,7 @@ test "over a ring, a bob that's left to swing on stays with its winner" (column:
   :settled(winner, steps) = swing(toy, start) else return
   var bob = Bob { x: start.x, y: start.y }
   for _ in 0..Int(steps) + 1500 { bob = bob.stepped(toy) }
-  expect bob.resting_over(toy.magnets) == winner
+  expect bob.resting_over(toy) == winner
 }
 
 // The magnet that the bob is over after eight minutes, by no rule but distance.
@@ -127,7 +142,7 @@ test "a swing that's dying away doesn't leave the processor with numbers that un
   toy = Desk(magnets, friction: 0.5 + F32(friction) / 10.0, max_steps: usual.max_steps)
   var bob = Bob { x: F32(column) / 42.0 - 3.01, y: F32(row) / 42.0 - 2.97 }, slow_steps = 0
   for _ in 0..6000 {
-    if bob.resting_over(magnets) is not none { break }
+    if bob.resting_over(toy) is not none { break }
     bob = bob.stepped(toy)
     slow_steps += Int([bob.x, bob.y, bob.vx, bob.vy].any(number => underflows(number)))
   }

@@ -2,7 +2,7 @@
 // of this is compiled. carousel.stet claims that each of its lanes does just this.
 import ./carousel { is_in_range }
 import ./desk { Desk, Magnets, Outcome, Point }
-import ./model { closest, gap_squared, pull_of, reach_squared }
+import ./model { gap_squared, pull_of, reach_squared }
 import ./plain { Bob }
 import ./weights
 
@@ -13,7 +13,7 @@ pub spec data Seat { bob: Bob, moves: u32, steps_left: u32 }
 
 // The first half of a step freezes a bob that's slow and close, or has no steps left.
 pub spec fn Seat.checked(self, toy: Desk) -> Seat {
-  @frozen_if(closest(@bob.x, @bob.y, toy.magnets, toy.magnets.size) is not none)
+  @frozen_if(model.is_close_to_any(@bob.x, @bob.y, toy.magnets, toy.magnets.size))
 }
 
 pub spec fn Seat.frozen_if(self, is_close: Bool) -> Seat {

@@ -63,7 +63,7 @@ spec fn Pull.is_measured(self, k: masks.Lane16, x: F32, y: F32, magnet: Point) -
 // The least of the first `count` distances says whether one of those magnets is close.
 spec fn is_nearest(nearest: F32, x: F32, y: F32, magnets: desk.Magnets, count: Int) -> Bool {
   if 0 < count <= magnets.size and not model.gap_squared(x, y, magnets[0]).is_nan() {
-    not nearest.is_nan() and (nearest < 0.01) == (model.closest(x, y, magnets, count) is not none)
+    not nearest.is_nan() and (nearest < 0.01) == model.is_close_to_any(x, y, magnets, count)
   }
 }
 
