@@ -83,6 +83,15 @@ test "crowded magnets win the swings that end nearest to them" with scenarios {
   })
 }
 
+test "bobs that have stopped away from every magnet are gray" with scenarios {
+  with_tool(() => {
+    legend = legend_of("--magnet 2,0 --magnet -2,0 --magnet 0,2")
+    expect legend.contains("gray    68.80%  stopped away from every magnet\nwhite ")
+    square = "--magnet 0.4,0 --magnet 0,0.4 --magnet -0.4,0 --magnet 0,-0.4"
+    expect legend_of("{square} --steps 4000").contains("gray   100.00%")
+  })
+}
+
 fn expect_refused(options: Str, message: Str) {
   outcome = run_command("old.png {options}")
   expect outcome.exit_code == 2
