@@ -79,14 +79,18 @@ fn final_magnet(toy: Desk, start: Point) -> Int? {
   if distances[nearest] < 0.1 { nearest } else { none }
 }
 
-test "on any desk, a magnet wins just the swings that end over it" {
+test "on any desk, a magnet wins just the swings that end over it, and none stays unsettled" {
   var rng = random.new(each(0..60))
   count = 1 + rng.below(desk.max_magnets)
   magnets = scattered(edit rng, count, each(0.2, 0.8, 1.5, 3.0))
   toy = Desk(magnets, friction: F32(0.1 + rng.float().powi(3)), max_steps: 6000)
   for start in scattered(edit rng, 6, 3.0) + magnets {
-    winner: Int? = if swing(toy, start) is :settled(magnet, _) { Int(magnet) } else { none }
+    outcome = swing(toy, start)
+    winner: Int? = if outcome is :settled(magnet, _) { Int(magnet) } else { none }
     expect winner == final_magnet(toy, start)
+
+    // Friction has long since stopped the bob, so more steps wouldn't help.
+    expect outcome != :unsettled
   }
 }
 
