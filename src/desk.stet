@@ -17,6 +17,10 @@ pub const magnet_kick: F32 = 0.02
 pub const slow_squared: F32 = 0.04
 pub const close_squared: F32 = 0.01
 
+// It has stopped if its speed and its acceleration are both below 0.02.
+pub const stopped_speed_squared: F32 = 4e-4
+pub const stopped_kick_squared: F32 = 6.4e-7
+
 pub const max_magnets = 8  // The palette has this many hues.
 
 pub type MagnetIndex = Int where 0 <= it < max_magnets
@@ -34,7 +38,9 @@ pub type Desk {
 }
   claim every hollow in @hollows { model.has_right_magnet(hollow, @magnets) }
 
-pub type Outcome = settled(magnet: MagnetIndex, steps: u32) | unsettled
+// A swing that uses all its steps without a winner has either stopped away from every magnet, or is
+// unsettled.
+pub type Outcome = settled(magnet: MagnetIndex, steps: u32) | stopped | unsettled
 
 // How the swing with this number ended.
 pub data Report { index: Size, outcome: Outcome }

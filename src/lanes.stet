@@ -44,7 +44,7 @@ pub inline fn Swing.outcome(self, toy: Desk) -> Outcome? {
     return :settled(winner, toy.max_steps - @steps_left)
   }
 
-  if @steps_left == 0 { :unsettled } else { none }
+  if @steps_left == 0 { @bob().cut_off(toy.magnets) } else { none }
 }
 
 // Steps the swing by itself while its bob pauses over a magnet, since it may settle at any of those

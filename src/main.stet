@@ -10,7 +10,8 @@ import ./view { View }
 claim never uses files except [io.save_or_print]
 
 // Makes a PNG poster that colors each release point of a desk pendulum by the magnet that it
-// settles over. Longer swings are darker, and those that never settle are white.
+// settles over. Longer swings are darker. Those that stop away from every magnet are gray, and
+// any others that never settle are white.
 data Options {
   out: cli.FileOrDash,  // where to save the poster, or - for standard output
   width: png.Side = 512,  // in pixels

@@ -1,6 +1,7 @@
 // These tests run the real main on a simulated machine.
 import server/scenarios { CommandResult, check_all_or_nothing, read_file_bytes, run_command }
 import ./decoders { Picture, read_png }
+import ./palette
 
 const red: [u8; 3] = [255, 92, 70]
 const white: [u8; 3] = [255, 255, 255]
@@ -19,6 +20,7 @@ test "it saves a poster, and prints a legend" with scenarios {
     legend = """
       red      8.33%  magnet at 0.00, 1.00
       yellow   8.33%  magnet at 0.00, -1.00
+      gray     0.00%  stopped away from every magnet
       white   83.33%  not settled after 0 steps
 
       """
@@ -57,9 +59,23 @@ test "a view that's too wide for the arithmetic has no winners" with scenarios {
   })
 }
 
+fn name_of(color: [u8; 3]) -> Text {
+  if color == white { return "white" }
+  if color == [200, 200, 200] { return "gray" }
+  ink = palette.colors.find(color) else panic("it's not in the palette")
+  palette.hues[(ink - 1) / 31].name
+}
+
+// This also checks that the poster has its colors in the legend's shares.
 fn legend_of(options: Str) -> Text {
   outcome = run_command("out.png --width 50 --height 50 {options}")
   expect outcome.exit_code == 0 and outcome.stdout == ""
+  names = saved_poster().pixels.map(color => name_of(color))
+  for line in outcome.stderr.lines() {
+    percent = F64(names.count(name => line.starts_with(name))) / 25.0
+    expect line.contains(" {percent.to_fixed(2)}% ")
+  }
+
   outcome.stderr
 }
 

@@ -9,14 +9,26 @@ import ./hollows { Hollow, Spot }
 import ./plain { Bob }
 
 // A magnet wins within the limit, at the first moment that the bob is slow and close to it, and
-// trapped in a hollow of its own. A swing is unsettled only if there's no such moment.
+// trapped in a hollow of its own. A swing has no winner only if there's no such moment.
 pub spec fn is_outcome(toy: Desk, start: Point, outcome: Outcome) -> Bool {
   match outcome {
     :settled(winner, steps) => steps <= toy.max_steps
       and lasts(toy, start, steps)
       and winner_of(toy, bob_after(toy, start, steps)) == winner
-    :unsettled => lasts(toy, start, toy.max_steps + 1)
+    :stopped | :unsettled => lasts(toy, start, toy.max_steps + 1)
+      and (outcome is :stopped)
+        == has_stopped_away(bob_after(toy, start, toy.max_steps), toy.magnets)
   }
+}
+
+// The bob is close to no magnet, and its speed and acceleration are below 0.02. Over one step, that
+// acceleration is a kick of 0.0008.
+pub spec fn has_stopped_away(bob: Bob, magnets: [Point]) -> Bool {
+  pull = pull_of(bob.x, bob.y, magnets, magnets.size)
+  (kick_x, kick_y) = (bob.x.mul_add(-0.02, pull.x), bob.y.mul_add(-0.02, pull.y))
+  not is_close_to_any(bob.x, bob.y, magnets, magnets.size)
+    and bob.vx.mul_add(bob.vx, bob.vy * bob.vy) < 0.0004
+    and kick_x.mul_add(kick_x, kick_y * kick_y) < 0.00000064
 }
 
 // The swing doesn't settle in fewer steps than this.
@@ -135,6 +147,10 @@ pub spec fn fate(toy: Desk, bob: Bob, steps: Int) -> Outcome {
   if steps > toy.max_steps { return :unsettled }
   if winner_of(toy, bob) is some(winner) { return :settled(winner, u32(max(steps, 0))) }
 
+  if steps == toy.max_steps {
+    return if has_stopped_away(bob, toy.magnets) { :stopped } else { :unsettled }
+  }
+
   fate(toy, step(toy, bob), steps + 1)
 }
 
@@ -148,11 +164,11 @@ pub proof fn fate_is_plain(toy: Desk, start: Point) {
 }
 
 proof fn fate_keeps_the_rules(toy: Desk, start: Point, steps: Int) {
-  require steps >= 0, lasts(toy, start, steps)
+  require 0 <= steps <= toy.max_steps, lasts(toy, start, steps)
   decreases toy.max_steps + 1 - steps
   claim is_outcome(toy, start, fate(toy, bob_after(toy, start, steps), steps))
 
-  if steps <= toy.max_steps and winner_of(toy, bob_after(toy, start, steps)) is none {
+  if steps < toy.max_steps and winner_of(toy, bob_after(toy, start, steps)) is none {
     fate_keeps_the_rules(toy, start, steps + 1)
   }
 }

@@ -1,10 +1,12 @@
 // The poster's colors. An ink is a position in `colors`: 0 is for a swing that never settled, and
-// each magnet then has a run of shades, from bright for a short swing to dark for a long one.
+// each magnet then has a run of shades, from bright for a short swing to dark for a long one. The
+// last is for a swing that stopped away from every magnet.
 import ./desk { Friction, MagnetIndex, Outcome }
 
 pub data Hue { name: Text, rgb: [u8; 3] }
 
 pub const unsettled_hue = Hue { name: "white", rgb: [255, 255, 255] }
+pub const stopped_hue = Hue { name: "gray", rgb: [200, 200, 200] }
 
 pub const hues: [Hue; desk.max_magnets] = [
   Hue { name: "red", rgb: [255, 92, 70] },
@@ -18,13 +20,15 @@ pub const hues: [Hue; desk.max_magnets] = [
 ]
 
 const shades = 31  // The most that lets an ink fit in a byte.
+const stopped_ink = u8(1 + desk.max_magnets * shades)
 
 // Long swings fade toward this, though not so far that their hue is in doubt.
 const shadow: [u8; 3] = [16, 12, 44]
 const deepest_fade_percent = 66
 
-pub const colors: List<[u8; 3]> =
-  [unsettled_hue.rgb] + hues.flat_map(hue => List.filled_by(shades, shade => faded(hue, shade)))
+pub const colors: List<[u8; 3]> = [unsettled_hue.rgb]
+  + hues.flat_map(hue => List.filled_by(shades, shade => faded(hue, shade)))
+  + [stopped_hue.rgb]
 
 fn faded(hue: Hue, shade: Int) -> [u8; 3] {
   percent = deepest_fade_percent * shade / (shades - 1)
@@ -37,9 +41,15 @@ fn faded(hue: Hue, shade: Int) -> [u8; 3] {
 }
 
 pub fn ink(outcome: Outcome, friction: Friction) -> u8 {
-  claim if outcome is :settled(magnet, _) { is_shade_of(result, magnet) } else { result == 0 }
+  claim match outcome {
+    :settled(magnet, _) => is_shade_of(result, magnet)
+    :stopped => result == 249
+    :unsettled => result == 0
+  }
+
   claim never panics
 
+  if outcome is :stopped { return stopped_ink }
   :settled(magnet, steps) = outcome else return 0
 
   // A swing's energy decays by a factor of e in 1 / friction seconds, so this measure suits any
@@ -57,12 +67,15 @@ pub simd fn count_won(inks: [u8], magnet: MagnetIndex) -> Int {
   inks.count(an_ink => (brightest <= an_ink) & (an_ink <= darkest))
 }
 
+pub simd fn count_stopped(inks: [u8]) -> Int { inks.count(an_ink => an_ink == stopped_ink) }
+
 // It has its own numbers, so that a slip in the code's shows.
 spec fn is_shade_of(an_ink: u8, magnet: Int) -> Bool { 31 * magnet < an_ink <= 31 * (magnet + 1) }
 
-// Two swings look the same on a poster only if one magnet won both, or neither settled.
+// Two swings look the same on a poster only if one magnet won both, or both ended the same way.
 pub proof fn color_tells_the_winner(a: Outcome, b: Outcome, friction: Friction) {
   claim if colors[ink(a, friction)] == colors[ink(b, friction)] { winner(a) == winner(b) }
+  claim colors[ink(:stopped, friction)] != colors[ink(:unsettled, friction)]
 }
 
 spec fn winner(outcome: Outcome) -> MagnetIndex? {

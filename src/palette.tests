@@ -1,9 +1,10 @@
 test "no two inks have the same color" {
-  expect colors.size == 249
+  expect colors.size == 250
   expect Set.of(colors).size == colors.size
 }
 
-test "a swing that never settled is white" {
+test "a swing that never settled is white, and one that stopped is gray" {
+  expect colors[ink(:stopped, 0.2)] == [200, 200, 200]
   expect colors[ink(:unsettled, 0.2)] == [255, 255, 255]
 }
 

@@ -92,6 +92,17 @@ test "every step limit cuts off the same swings, in the carousel or after it" {
   }
 }
 
+test "whether a bob has stopped is judged at its very last step" {
+  // These wobble in the middle, and are fast or accelerating for only part of each wobble.
+  toy = usual_with([Point { x: -3.0, y: 0.0 }, Point { x: 3.0, y: 0.0 }])
+    .with_limit(each(0, 1, 16, 17, 40))
+  starts = List.filled_by(100, i => Point { x: 0.0, y: 0.03 + 0.0003 * F32(i) })
+  outcomes = plain_outcomes(toy, starts)
+  expect outcomes.has(:stopped) and outcomes.has(:unsettled)
+  expect_plain_outcomes(toy, starts)
+  expect_plain_outcomes(toy, padded(toy, starts))
+}
+
 test "the largest step limit doesn't overflow" {
   starts = List.filled_by(2 * lane_count, i => Point { x: 0.001 * F32(i), y: 1.0 })
   expect_plain_outcomes(Desk(usual.magnets, friction: 1.0, max_steps: u32.max_value()), starts)

@@ -11,13 +11,13 @@ inline fn Bob.distance_squared(self, magnet: Point) -> F32 {
   dx.mul_add(dx, dy * dy)
 }
 
-// One step of semi-implicit Euler: the forces change the velocity, which then moves the bob.
-pub inline fn Bob.stepped(self, toy: Desk) -> Bob {
-  claim identical(result, model.step(toy, self))
+// What the magnets add to the bob's velocity in one step.
+inline fn Bob.pull(self, magnets: Magnets) -> Point {
+  claim identical(result, model.pull_of(@x, @y, magnets, magnets.size))
 
   var pull_x = F32(0), pull_y = F32(0)
-  for done, magnet in toy.magnets {
-    invariant identical(Point { x: pull_x, y: pull_y }, model.pull_of(@x, @y, toy.magnets, done))
+  for done, magnet in magnets {
+    invariant identical(Point { x: pull_x, y: pull_y }, model.pull_of(@x, @y, magnets, done))
 
     reach = @distance_squared(magnet) + desk.height_squared
     weight = desk.magnet_kick / (reach * reach)
@@ -25,8 +25,16 @@ pub inline fn Bob.stepped(self, toy: Desk) -> Bob {
     pull_y = (magnet.y - @y).mul_add(weight, pull_y)
   }
 
-  vx = desk.snapped(@x.mul_add(desk.gravity_kick, @vx.mul_add(toy.speed_kept(), pull_x)))
-  vy = desk.snapped(@y.mul_add(desk.gravity_kick, @vy.mul_add(toy.speed_kept(), pull_y)))
+  Point { x: pull_x, y: pull_y }
+}
+
+// One step of semi-implicit Euler: the forces change the velocity, which then moves the bob.
+pub inline fn Bob.stepped(self, toy: Desk) -> Bob {
+  claim identical(result, model.step(toy, self))
+
+  pull = @pull(toy.magnets)
+  vx = desk.snapped(@x.mul_add(desk.gravity_kick, @vx.mul_add(toy.speed_kept(), pull.x)))
+  vy = desk.snapped(@y.mul_add(desk.gravity_kick, @vy.mul_add(toy.speed_kept(), pull.y)))
   Bob { x: vx.mul_add(desk.time_step, @x), y: vy.mul_add(desk.time_step, @y), vx, vy }
 }
 
@@ -59,6 +67,18 @@ pub inline fn Bob.resting_over(self, toy: Desk) -> MagnetIndex? {
   none
 }
 
+// How a swing ends if its last step has left the bob here, with no winner.
+pub inline fn Bob.cut_off(self, magnets: Magnets) -> Outcome {
+  claim result == if model.has_stopped_away(self, magnets) { :stopped } else { :unsettled }
+
+  if not (@speed_squared() < desk.stopped_speed_squared) { return :unsettled }
+  if magnets.any(magnet => @is_close_to(magnet)) { return :unsettled }
+  pull = @pull(magnets)
+  (kick_x, kick_y) = (@x.mul_add(desk.gravity_kick, pull.x), @y.mul_add(desk.gravity_kick, pull.y))
+  is_balanced = kick_x.mul_add(kick_x, kick_y * kick_y) < desk.stopped_kick_squared
+  if is_balanced { :stopped } else { :unsettled }
+}
+
 // Releases the bob from rest at `start`, and follows it until it settles or runs out of steps.
 pub fn swing(toy: Desk, start: Point) -> Outcome {
   claim model.is_outcome(toy, start, result)
@@ -71,7 +91,7 @@ pub fn swing(toy: Desk, start: Point) -> Outcome {
     invariant steps <= toy.max_steps and model.reaches(toy, start, bob, steps)
 
     if bob.resting_over(toy) is some(winner) { return :settled(winner, steps) }
-    if steps == toy.max_steps { return :unsettled }
+    if steps == toy.max_steps { return bob.cut_off(toy.magnets) }
     bob = bob.stepped(toy)
     steps += 1
   }
@@ -81,7 +101,11 @@ pub fn swing(toy: Desk, start: Point) -> Outcome {
 pub proof fn limit_never_changes_a_winner(toy: Desk, start: Point, other_limit: u32) {
   spec other = toy.with_limit(other_limit)
   claim if swing(toy, start) is :settled(winner, steps) {
-    swing(other, start) == if steps <= other_limit { :settled(winner, steps) } else { :unsettled }
+    if steps <= other_limit {
+      swing(other, start) == :settled(winner, steps)
+    } else {
+      swing(other, start) is :stopped | :unsettled
+    }
   }
 
   prove every n in 0..=Int(u32.max_value()) {

@@ -22,9 +22,24 @@ test "it takes both being slow and being close" {
   expect Bob { x: 0.0, y: 1.0, vx: 0.15, vy: -0.15 }.resting_over(usual) is none
 }
 
-test "a bob that stops between two magnets never settles" {
+test "a bob that stops between two magnets has no winner" {
   toy = usual_with([at(-1.0, 0.0), at(1.0, 0.0)])
-  expect swing(toy, at(0.0, 2.0)) == :unsettled
+  expect swing(toy, at(0.0, 2.0)) == :stopped
+}
+
+test "to have stopped takes no speed, no acceleration and no magnet close by" {
+  apart: Magnets = [at(-9.0, 0.0), at(9.0, 0.0)]
+  expect Bob { x: 0.0, y: 0.039, vx: 0.019 }.cut_off(apart) == :stopped
+  expect Bob { x: 0.0, y: 0.041, vx: 0.019 }.cut_off(apart) == :unsettled
+  expect Bob { x: 0.03, y: 0.03 }.cut_off(apart) == :unsettled
+  expect Bob { x: 0.0, y: 0.0, vx: 0.015, vy: -0.015 }.cut_off(apart) == :unsettled
+  expect Bob { x: 0.0, y: 0.0 }.cut_off([at(-0.101, 0.0), at(0.101, 0.0)]) == :stopped
+  expect Bob { x: 0.0, y: 0.0 }.cut_off([at(-0.099, 0.0), at(0.099, 0.0)]) == :unsettled
+}
+
+test "a bob that lingers on a ridge looks stopped, but more steps give it a winner" {
+  expect swing(usual.with_limit(10), at(0.0, 0.001)) == :stopped
+  expect swing(usual, at(0.0, 0.001)) is :settled(0, _)
 }
 
 test "the magnet that's nearer to the resting place wins, and the first on a tie" {

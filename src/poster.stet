@@ -22,8 +22,12 @@ pub data Poster { toy: Desk, view: View, method: Method }
 
 data Job { first: Int, size: Size }
 
-// How many pixels each magnet won.
-pub data Tally { won: [Int; desk.max_magnets] = [0; desk.max_magnets], unsettled: Int = 0 }
+// How many pixels each magnet won, and how many none did.
+pub data Tally {
+  won: [Int; desk.max_magnets] = [0; desk.max_magnets],
+  stopped: Int = 0,
+  unsettled: Int = 0,
+}
 
 // Passes the PNG to `write` in pieces.
 pub fn Poster.draw<E>(self, write: fn([u8]) fails E, batch_size: Size = usual_batch_size) -> Tally {
@@ -181,11 +185,13 @@ spec fn is_painting(
 fn Tally.of(inks: [u8], magnets: desk.MagnetCount) -> Tally {
   var won = [0; desk.max_magnets]
   for magnet in 0..magnets { won[magnet] = palette.count_won(inks, magnet) }
-  Tally { won, unsettled: inks.size - won.sum() }
+  stopped = palette.count_stopped(inks)
+  Tally { won, stopped, unsettled: inks.size - won.sum() - stopped }
 }
 
 fn Tally.add(edit self, other: Tally) {
   for magnet, won in other.won { @won[magnet] += won }
+  @stopped += other.stopped
   @unsettled += other.unsettled
 }
 
@@ -197,6 +203,7 @@ pub fn Poster.legend(self, tally: Tally) -> Text {
     lines.push(@legend_line(palette.hues[index], tally.won[index], meaning))
   }
 
+  lines.push(@legend_line(palette.stopped_hue, tally.stopped, "stopped away from every magnet"))
   meaning = "not settled after {Int(@toy.max_steps).with_noun("step", "steps")}"
   lines.push(@legend_line(palette.unsettled_hue, tally.unsettled, meaning))
   lines.join("\n")

@@ -18,6 +18,7 @@ test "each pixel is its own swing's color, however the work is cut up" (
   outcomes = List.filled_by(width * height, pixel => plain.swing(toy, frame.release_point(pixel)))
   pixels = outcomes.map(outcome => palette.colors[palette.ink(outcome, 0.5)])
   expect read_png(file) == decoders.Picture { width, height, pixels }
+  expect tally.stopped == outcomes.count(outcome => outcome is :stopped)
   expect tally.unsettled == outcomes.count(outcome => outcome is :unsettled)
   for magnet, won in tally.won {
     expect won == outcomes.count(outcome => outcome is :settled(winner, _) and winner == magnet)

@@ -8,6 +8,7 @@ import subprocess
 import zlib
 
 WHITE = (255, 255, 255)
+GRAY = (200, 200, 200)
 
 
 def run(*arguments, **variables):
@@ -93,9 +94,10 @@ def test_a_row_or_a_column_that_is_longer_than_a_batch():
         pixels = itertools.chain.from_iterable(read_png(done.stdout))
         runs = [(color, len(list(same))) for color, same in itertools.groupby(pixels)]
 
-        # The yellow ones cross from the first batch into the second.
-        assert runs == [(WHITE, 116_667), (red, 33_333), (WHITE, 358_333), (yellow, 33_334), (WHITE, 58_333)], runs
-        assert [line.split()[1] for line in done.stderr.splitlines()] == [b"5.56%", b"5.56%", b"88.89%"]
+        # The gray ones are on the ridge between, and the yellow ones cross from the first batch into the second.
+        between = [(WHITE, 197_614), (GRAY, 9_636), (WHITE, 151_083)]
+        assert runs == [(WHITE, 116_667), (red, 33_333), *between, (yellow, 33_334), (WHITE, 58_333)], runs
+        assert [line.split()[1] for line in done.stderr.splitlines()] == [b"5.56%", b"5.56%", b"1.61%", b"87.28%"]
 
 
 def processor_seconds(options):
