@@ -35,8 +35,7 @@ pub type Desk {
   pub readonly hollows: List<Hollow>,
   pub readonly friction: Friction,
   pub readonly max_steps: u32,
-}
-  claim every hollow in @hollows { model.has_right_magnet(hollow, @magnets) }
+} where every hollow in hollows { hollow.magnet < magnets.size }
 
 // A swing that uses all its steps without a winner has either stopped away from every magnet, or is
 // unsettled.
@@ -59,6 +58,8 @@ pub Point is FromText {
 }
 
 pub fn Desk.new(take magnets: Magnets, friction: Friction, max_steps: u32) -> Desk {
+  claim every hollow in result.hollows { model.has_right_magnet(hollow, result.magnets) }
+
   Desk { magnets, hollows: hollows.survey(magnets), friction, max_steps }
 }
 
