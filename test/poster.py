@@ -1,5 +1,6 @@
 #!/usr/bin/env python3
 # Runs the built program, $PROGRAM, and reads its posters with Python's zlib.
+import hashlib
 import itertools
 import os
 import resource
@@ -35,7 +36,8 @@ def read_png(file):
 
 
 def test_the_usual_poster():
-    run("poster.png")
+    done = subprocess.run([os.environ["PROGRAM"], "poster.png"], capture_output=True, check=True)
+    assert done.stdout == b"" and done.stderr.startswith(b"red     34.16%")
     with open("poster.png", "rb") as saved:
         file = saved.read()
     assert run("-") == file
@@ -47,12 +49,24 @@ def test_the_usual_poster():
     assert sum(row.count(WHITE) for row in rows) < 100
 
 
+def test_rings_keep_their_colors_and_shades():
+    # The digest is of posters that were made by the rule of slow and close alone, with no gray.
+    digest = hashlib.sha256()
+    for count, friction in itertools.product(range(1, 9), ["0", "0.05", "0.2", "2"]):
+        file = run("-", "--magnets", str(count), "--friction", friction, "--width", "64", "--height", "64")
+        for color in itertools.chain.from_iterable(read_png(file)):
+            digest.update(bytes(WHITE if color == GRAY else color))
+    assert digest.hexdigest() == "9c20c27bb25a34a68b364534bc19df87f2f506b4293cdaeb38939366d4d1a2f2"
+
+
 def test_real_vector_instructions_match_the_plain_version():
     for options in [
         "--magnets 3",
         "--magnets 5 --friction 0.05 --width 301 --height 199",
         "--magnets 8 --steps 333 --width 127 --height 255",
         "--magnet 1,0 --magnet -0.7,0.9 --magnet 0,-1.2 --center 2,1 --zoom 40 --width 200",
+        # Bobs that pause over magnets without settling, of which some have stopped by the last step
+        "--magnet 0.4,0 --magnet 0,0.4 --magnet -0.4,0 --magnet 0,-0.4 --steps 1300 --width 60 --height 60",
         # Swings of over a million steps, and swings that start over a million away
         "--magnets 4 --friction 0.00008 --steps 1500000 --width 12 --height 12",
         "--magnets 5 --friction 1.4 --zoom 0.000002 --width 90 --height 90",
@@ -115,6 +129,7 @@ def test_magnets_in_a_row_take_no_longer_than_others():
 
 
 test_the_usual_poster()
+test_rings_keep_their_colors_and_shades()
 test_real_vector_instructions_match_the_plain_version()
 test_every_copy_of_the_vector_loop_matches_the_plain_version()
 test_cores_make_no_difference()
