@@ -78,7 +78,7 @@ pub inline fn Pipeline.release(edit self, index: Size, start: Point) {
 }
 
 // Runs until it needs more swings, and reports those that have ended, in any order. Call it from a
-// `simd fn`, since by itself it gets no version for AVX-512, and is 3% slower.
+// `simd fn`, so that its arithmetic gets the processor's newer instructions.
 pub inline fn Pipeline.run(edit self, edit reports: List<Report>) {
   claim @has_paid(old self, old reports, reports)
 
