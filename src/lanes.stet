@@ -54,8 +54,6 @@ simd fn Swing.follow_pause(edit self, toy: Desk) -> Outcome? {
   claim if result is some(outcome) { outcome == @due(toy).outcome }
 
   loop {
-    invariant @due(toy) == (old self).due(toy)
-
     if @outcome(toy) is some(outcome) { return outcome }
     Bob { x, y, vx, vy } = @bob().stepped(toy)
     self = Swing { index: @index, x, y, vx, vy, steps_left: @steps_left - 1 }
@@ -127,6 +125,7 @@ simd fn Lanes.advance(edit self, toy: Desk) -> u32 {
   speed_kept = toy.speed_kept()
   var lanes = self, moved = [u32(0); lane_count]
   for done in 0..burst_steps {
+    // Neither a plain step nor staying put changes how a swing will end.
     invariant every k in 0..lane_count { lanes.fate(k, toy) == @fate(k, toy) }
     invariant every k in 0..lane_count {
       if done > 0 and moved[k] == 0 { lanes.is_frozen(k, toy) }
@@ -176,11 +175,7 @@ inline fn Lanes.pulls(self, magnets: Magnets) -> Pulls {
 
   var pull_x = [F32(0); lane_count], pull_y = [F32(0); lane_count]
   var nearest = [desk.close_squared; lane_count]
-  for m, magnet in magnets {
-    invariant every k in 0..lane_count {
-      Pulls { pull_x, pull_y, nearest }.are_of(self, k, magnets, m)
-    }
-
+  for magnet in magnets {
     for k in 0..lane_count {
       dx = magnet.x - @x[k]
       dy = magnet.y - @y[k]

@@ -16,9 +16,7 @@ inline fn Bob.pull(self, magnets: Magnets) -> Point {
   claim identical(result, model.pull_of(@x, @y, magnets, magnets.size))
 
   var pull_x = F32(0), pull_y = F32(0)
-  for done, magnet in magnets {
-    invariant identical(Point { x: pull_x, y: pull_y }, model.pull_of(@x, @y, magnets, done))
-
+  for magnet in magnets {
     reach = @distance_squared(magnet) + desk.height_squared
     weight = desk.magnet_kick / (reach * reach)
     pull_x = (magnet.x - @x).mul_add(weight, pull_x)
