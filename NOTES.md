@@ -1,13 +1,12 @@
 # Notes
 
 ## Open questions
-- May the ring of 8 keep its shades? There a bob that's slow and close can have up to 12% more energy
-  than the pass to the next magnet needs, as on 1.7% of the usual poster. So "too little energy to
-  leave" would darken pixels that have to stay as they are. I kept the pixels: on a ring, slow and
-  close is enough. Those bobs swing across the way out, and none that I tried left, at any friction.
+- Does a traced swing count for "leave out gray or white if no swing has it"? I took it that only the
+  pixels' swings do, since a path is never drawn in its ending's color.
 
 ## What must always hold
-1. Every pixel is what I'd get by following that one swing by itself, whichever swings ran beside it.
+1. Every pixel that isn't drawn on is what I'd get by following that one swing by itself, whichever
+   swings ran beside it.
 2. A magnet wins only if the bob, left to swing until friction stops it, would end over that magnet.
    At the moment that it wins, the bob is both slow and close to it.
 3. A swing gets all the steps that I allowed, and no more. More steps never take a pixel away from its
@@ -15,6 +14,10 @@
 4. Gray and white are never a magnet's color, and no two magnets share a color.
 5. The poster opens in any viewer, with each pixel where its release point is.
 6. A run that fails doesn't spoil the poster that I already had.
+7. Each pixel of the picture is black, cream, or exactly what it is without `--key` and `--trace`. No
+   swing's color is black or cream.
+8. A trace is the very swing that the poster follows: from a pixel's release point, it has that pixel's
+   ending and steps.
 
 ## Other rules
 - A swing is looked at before its first step and after each one, the last included. So a pendulum
@@ -24,3 +27,8 @@
 - A swing whose numbers overflow is white, and isn't an error.
 - Release points are 32-bit floats, so at a deep zoom neighboring pixels can share one. That starts at
   about 50,000 for 512 pixels, and 7,000 for 3,508, and sooner if the center is over 4 from the middle.
+- A path has overflowed once the bob's place isn't a finite number. Until then it's drawn, from however
+  far away, so `--trace 3e38,3e38` makes a line across the picture.
+- The strip lists gray or white if even one pixel's swing has it, though its share may read 0.00%.
+- On a small picture, lines and rings stop shrinking, so that they stay unbroken and open.
+- A title of only spaces is allowed, and leaves its line blank.
