@@ -4,6 +4,7 @@ import io
 import ./desk { Desk, Point }
 import ./png
 import ./poster { Poster, Tally }
+import ./traces
 import ./view { View }
 
 // That call replaces a file whole or not at all, so a run that fails leaves the old poster.
@@ -22,23 +23,29 @@ data Options {
   steps: u32 = 2000,  // how many steps a swing may take to settle
   center: Point = Point { x: 0.0, y: 0.0 },  // the point in the middle of the poster
   zoom: view.Zoom = 1.0,  // at 1, the poster's shorter side is 6 long
+  traced: List<Point>,  // draw the path of a bob that's released here; give it once or twice
   plain: Bool,  // follow one swing at a time, which is slow and makes the same poster
 }
   where placed.size <= desk.max_magnets, "there are colors for only 8 magnets",
-    placed.is_empty() or magnets is none, "give --magnets or --magnet, but not both"
+    placed.is_empty() or magnets is none, "give --magnets or --magnet, but not both",
+    traced.size <= traces.Label.all.size, "--trace can be given only twice",
+    traced.is_empty() or steps <= traces.max_steps, "--trace needs --steps of 1,000,000 or fewer"
 
 Options is cli.Cli {
-  out as "OUT", placed as "--magnet X,Y", center as "--center X,Y"
+  out as "OUT", placed as "--magnet X,Y", center as "--center X,Y", traced as "--trace X,Y"
 }
 
 fn Options.poster(self) -> Poster {
   claim (result.method is :one_at_a_time) == @plain
 
   magnets: desk.Magnets = if @placed.is_empty() { desk.ring(@magnets else 3) } else { @placed }
+  toy = Desk(magnets, friction: @friction, max_steps: @steps)
+  traced = List.filled_by(@traced.size, i => traces.follow(toy, traces.Label.all[i], @traced[i]))
   Poster {
-    toy: Desk(magnets, friction: @friction, max_steps: @steps),
+    toy,
     view: View { width: @width, height: @height, center: @center, zoom: @zoom },
     method: if @plain { :one_at_a_time } else { :side_by_side },
+    traced,
   }
 }
 

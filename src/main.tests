@@ -108,6 +108,40 @@ test "bobs that have stopped away from every magnet are gray" with scenarios {
   })
 }
 
+test "each trace's ending follows the legend, whose shares stay the same" with scenarios {
+  (options, traced, endings) = each(
+    ("", "--trace 1,1 --trace 1.01,1", "A: yellow after 514 steps\nswing B: teal after 489 steps"),
+    (
+      "--steps 489",
+      "--trace 1.01,1 --trace 1,1",
+      "A: teal after 489 steps\nswing B: white, not settled after 489 steps",
+    ),
+    (
+      "--center 0,1 --zoom 1000",
+      "--trace 0,1 --trace 8,1",
+      "A: red after 0 steps\nswing B: yellow after 833 steps",
+    ),
+    (
+      "--magnet 2,0 --magnet -2,0 --magnet 0,2",
+      "--trace 0.5,-0.5 --trace 3e38,3e38",
+      "A: gray, stopped away from every magnet\nswing B: white, not settled after 2,000 steps",
+    ),
+    (
+      "--magnet 0,0 --magnet 0.5,0 --magnet 1,0 --friction 0.1",
+      "--trace -2,2",
+      "A: yellow after 1,186 steps",
+    ),
+    ("--steps 1", "--trace 1,1", "A: white, not settled after 1 step"),
+    ("--steps 1000000", "--trace 1,1", "A: yellow after 514 steps"),
+  )
+  with_tool(() => {
+    command = "out.png --width 50 --height 50 {options}"
+    legend = run_command(command).stderr
+    expect run_command("{command} {traced}")
+      == CommandResult { stderr: "{legend}swing {endings}\n" }
+  })
+}
+
 fn expect_refused(options: Str, message: Str) {
   outcome = run_command("old.png {options}")
   expect outcome.exit_code == 2
@@ -137,6 +171,14 @@ test "magnets that make no sense are refused" with scenarios {
 
     expect_refused("--magnet 1,1 ".repeat(9), "there are colors for only 8 magnets")
     expect_refused("--magnet 1,1 --magnets 3", "give --magnets or --magnet, but not both")
+  })
+}
+
+test "a third trace is refused, and so is one with too many steps" with scenarios {
+  with_tool(() => {
+    expect_refused("--trace 1,1 --trace 2,1 --trace 2,2", "--trace can be given only twice")
+    expect_refused("--trace 1,1 --steps 1000001", "--trace needs --steps of 1,000,000 or fewer")
+    expect_refused("--trace nan,1", "--trace")
   })
 }
 

@@ -5,6 +5,7 @@ import ./palette
 import ./pipeline { Pipeline }
 import ./plain
 import ./png
+import ./traces { Trace }
 import ./view { View }
 import ./weights
 
@@ -18,7 +19,7 @@ const min_job_size = 1024
 const max_job_size = 32768
 
 pub type Method = side_by_side | one_at_a_time
-pub data Poster { toy: Desk, view: View, method: Method }
+pub data Poster { toy: Desk, view: View, method: Method, traced: List<Trace> = [] }
 
 data Job { first: Int, size: Size }
 
@@ -197,7 +198,7 @@ fn Tally.add(edit self, other: Tally) {
   @unsettled += other.unsettled
 }
 
-// A line for each color, with the share of the poster that it covers.
+// A line for each color, with the share of the poster that it covers, and one for each trace.
 pub fn Poster.legend(self, tally: Tally) -> Text {
   var lines = List<Text>()
   for index, magnet in @toy.magnets {
@@ -205,11 +206,28 @@ pub fn Poster.legend(self, tally: Tally) -> Text {
     lines.push(@legend_line(palette.hues[index], tally.won[index], meaning))
   }
 
-  lines.push(@legend_line(palette.stopped_hue, tally.stopped, "stopped away from every magnet"))
-  meaning = "not settled after {Int(@toy.max_steps).with_noun("step", "steps")}"
-  lines.push(@legend_line(palette.unsettled_hue, tally.unsettled, meaning))
+  lines.push(@legend_line(palette.stopped_hue, tally.stopped, stopped_meaning))
+  lines.push(@legend_line(palette.unsettled_hue, tally.unsettled, @unsettled_meaning()))
+  for swing in @traced {
+    lines.push("swing {swing.label.letter}: {@ending(swing.outcome)}")
+  }
+
   lines.join("\n")
 }
+
+fn Poster.ending(self, outcome: desk.Outcome) -> Text {
+  match outcome {
+    :settled(magnet, steps) => "{palette.hues[magnet].name} after {step_count(steps)}"
+    :stopped => "{palette.stopped_hue.name}, {stopped_meaning}"
+    :unsettled => "{palette.unsettled_hue.name}, {@unsettled_meaning()}"
+  }
+}
+
+const stopped_meaning = "stopped away from every magnet"
+
+fn Poster.unsettled_meaning(self) -> Text { "not settled after {step_count(@toy.max_steps)}" }
+
+fn step_count(steps: Int) -> Text { steps.with_noun("step", "steps") }
 
 fn Poster.legend_line(self, hue: palette.Hue, pixels: Int, meaning: Str) -> Text {
   percent = 100.0 * F64(pixels) / F64(@view.pixel_count())
