@@ -1,6 +1,7 @@
 // Desks, release points and the right answers, for the tests.
 import random
 import ./desk { Desk, Outcome, Point }
+import ./marks { Place }
 import ./plain
 
 pub const usual = usual_with(desk.ring(3))
@@ -21,4 +22,11 @@ pub fn scattered(edit rng: random.Rng, count: Size, reach: F64) -> List<Point> {
 
 pub fn plain_outcomes(toy: Desk, starts: [Point]) -> List<Outcome> {
   starts.map(start => plain.swing(toy, start))
+}
+
+pub fn distance_to_line(place: Place, from: Place, to: Place) -> F64 {
+  (x, y) = (place.x - from.x, place.y - from.y)
+  (dx, dy) = (to.x - from.x, to.y - from.y)
+  along = if from == to { 0.0 } else { ((x * dx + y * dy) / (dx * dx + dy * dy)).clamp(0.0, 1.0) }
+  ((x - along * dx).powi(2) + (y - along * dy).powi(2)).sqrt()
 }
