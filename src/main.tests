@@ -159,6 +159,10 @@ test "a number that's out of range is refused" with scenarios {
     expect_refused("--friction nan", "--friction has to be a number")
     expect_refused("--friction 1e39", "--friction")
     expect_refused("--steps -1", "--steps")
+    expect_refused("--center 0,nan", "--center")
+    expect_refused("--center 1e39,0", "--center")
+    expect_refused("--zoom inf", "--zoom has to be a number")
+    expect_refused("--zoom 1e999", "--zoom has to be a number")
     expect_refused("--zoom 0", "--zoom: has to be above 0")
   })
 }

@@ -1,5 +1,7 @@
-// Which release point each pixel stands for.
+// Which release point each pixel stands for, and where points and lines of the desk are shown.
+import arrays
 import ./desk { Point }
+import ./marks { Place }
 import ./png { Side }
 
 // At a zoom of 1, the poster's shorter side reaches this far each way from its center.
@@ -10,6 +12,8 @@ pub type Zoom = F64 where it > 0.0, "has to be above 0"
 pub data View { width: Side, height: Side, center: Point, zoom: Zoom }
 
 pub fn View.pixel_count(self) -> Int { @width * @height }
+
+pub fn View.shorter_side(self) -> Side { min(@width, @height) }
 
 // The middle of a pixel. Pixels are numbered row by row from the top left, and y grows upward.
 pub fn View.release_point(self, pixel: Int) -> Point {
@@ -74,3 +78,74 @@ pub inline fn Scan.next(edit self) -> Point {
 fn Scan.shifted(self, center: F32, half_pixels: Int) -> F32 {
   F32(F64(center) + F64(half_pixels) * @half_pixel / @view.zoom)
 }
+
+// Where a point is shown, unless that's over `margin` pixels outside the picture.
+pub fn View.place_of(self, point: Point, margin: F64) -> Place? {
+  (right, up) = offset(point, @center)
+  is_near = right.abs() <= @reach(@width, margin) and up.abs() <= @reach(@height, margin)
+  if is_near { @place_at(right, up) } else { none }
+}
+
+// The ends of a line, which is cut short only where it's over `margin` pixels outside the picture.
+// It's cut before it's scaled, since at a deep zoom its ends are too many pixels away for a float.
+pub fn View.line_between(self, a: Point, b: Point, margin: F64) -> [Place; 2]? {
+  if not [a.x, a.y, b.x, b.y].all(number => number.is_finite()) { return none }
+  (across, upward) = (@reach(@width, margin), @reach(@height, margin))
+  (dx, dy) = offset(b, a)
+  if dx.abs() >= dy.abs() {
+    ends = try cut_shallow_line(a, b, @center, across, upward)
+    return arrays.map(ends, ((right, up)) => @place_at(right, up))
+  }
+
+  ends = try cut_shallow_line(flipped(a), flipped(b), flipped(@center), upward, across)
+  arrays.map(ends, ((up, right)) => @place_at(right, up))
+}
+
+// Cuts a line that's no steeper than 45 degrees at the sides of a box, which reaches this far each
+// way from `center`. It gives the ends as offsets from there, or none if the line misses the box.
+fn cut_shallow_line(
+  a: Point,
+  b: Point,
+  center: Point,
+  across: F64,
+  upward: F64,
+) -> [(F64, F64); 2]? {
+  var ends = [offset(a, center), offset(b, center)]
+  if misses(ends[0].0, ends[1].0, across) { return none }
+  (dx, dy) = offset(b, a)
+  for edit end in ends {
+    if end.0.abs() <= across { continue }
+
+    // Measuring from a distant end would round the whole box away, so this goes by the center.
+    up_at_center = -(cross(a, b) + cross(b, center) + cross(center, a)) / dx
+    right = across.copysign(end.0)
+    end = (right, up_at_center + right * (dy / dx))
+  }
+
+  if misses(ends[0].1, ends[1].1, upward) { none } else { ends }
+}
+
+fn misses(a: F64, b: F64, reach: F64) -> Bool { min(a, b) > reach or max(a, b) < -reach }
+
+// The products of F32s are exact in F64.
+fn cross(a: Point, b: Point) -> F64 { F64(a.x) * F64(b.y) - F64(a.y) * F64(b.x) }
+
+fn flipped(point: Point) -> Point { Point { x: point.y, y: point.x } }
+
+fn offset(point: Point, from: Point) -> (F64, F64) {
+  (F64(point.x) - F64(from.x), F64(point.y) - F64(from.y))
+}
+
+// How far it is on the desk from the center to `margin` pixels past the end of this side.
+fn View.reach(self, side: Side, margin: F64) -> F64 {
+  (F64(side) / 2.0 + margin) * @unzoomed_pixel() / @zoom
+}
+
+fn View.place_at(self, right: F64, up: F64) -> Place {
+  Place {
+    x: F64(@width - 1) / 2.0 + right * @zoom / @unzoomed_pixel(),
+    y: F64(@height - 1) / 2.0 - up * @zoom / @unzoomed_pixel(),
+  }
+}
+
+fn View.unzoomed_pixel(self) -> F64 { 2.0 * half_span / F64(@shorter_side()) }
