@@ -142,6 +142,15 @@ test "each trace's ending follows the legend, whose shares stay the same" with s
   })
 }
 
+test "the first trace is black, and the second is cream" with scenarios {
+  with_tool(() => {
+    // The pixels are 0.1 apart, and the swings start at columns 10 and 50 of row 10.
+    _ = run_command("out.png --width 60 --height 60 --steps 0 --trace -1.95,1.95 --trace 2.05,1.95")
+    pixels = saved_poster().pixels
+    expect pixels[610] == [0, 0, 0] and pixels[650] == [255, 248, 220]
+  })
+}
+
 fn expect_refused(options: Str, message: Str) {
   outcome = run_command("old.png {options}")
   expect outcome.exit_code == 2

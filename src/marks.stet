@@ -33,9 +33,9 @@ pub fn Shape.line(from: Place, to: Place) -> Shape {
 }
 
 pub fn Shape.add_line(edit self, from: Place, to: Place) {
-  goes_on =
-    @pieces.last() is some(last) and last.places.last() == from and last.places.size < piece_size
-  if not goes_on {
+  is_joined = @pieces.last() is some(last) and last.places.last() == from
+  if is_joined and from == to { return }  // A bob that has stopped adds nothing.
+  if not is_joined or @pieces[@pieces.size - 1].places.size == piece_size {
     @pieces.push(Piece { places: [from], top: from.y, bottom: from.y })
   }
 

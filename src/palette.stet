@@ -30,6 +30,11 @@ pub const colors: List<[u8; 3]> = [unsettled_hue.rgb]
   + hues.flat_map(hue => List.filled_by(shades, shade => faded(hue, shade)))
   + [stopped_hue.rgb]
 
+// A poster with marks on it has two more inks. One without doesn't list them in its file.
+pub const marked_colors: List<[u8; 3]> = colors + [[0, 0, 0], [255, 248, 220]]
+pub const black_ink = stopped_ink + 1
+pub const cream_ink = stopped_ink + 2
+
 fn faded(hue: Hue, shade: Int) -> [u8; 3] {
   percent = deepest_fade_percent * shade / (shades - 1)
   var rgb = hue.rgb
@@ -76,6 +81,14 @@ spec fn is_shade_of(an_ink: u8, magnet: Int) -> Bool { 31 * magnet < an_ink <= 3
 pub proof fn color_tells_the_winner(a: Outcome, b: Outcome, friction: Friction) {
   claim if colors[ink(a, friction)] == colors[ink(b, friction)] { winner(a) == winner(b) }
   claim colors[ink(:stopped, friction)] != colors[ink(:unsettled, friction)]
+}
+
+// Marks can't be taken for swings, and their inks change no swing's color.
+pub proof fn marks_have_their_own_colors(outcome: Outcome, friction: Friction) {
+  spec color = colors[ink(outcome, friction)]
+  claim marked_colors[black_ink] == [0, 0, 0] and marked_colors[cream_ink] == [255, 248, 220]
+  claim color != [0, 0, 0] and color != [255, 248, 220]
+  claim marked_colors[ink(outcome, friction)] == color
 }
 
 spec fn winner(outcome: Outcome) -> MagnetIndex? {

@@ -1,6 +1,8 @@
 // Turns a desk and a view of it into a PNG, and a legend of who won.
 import parallel
 import ./desk { Desk, Report }
+import ./marks { Mark }
+import ./overlay
 import ./palette
 import ./pipeline { Pipeline }
 import ./plain
@@ -34,15 +36,17 @@ pub data Tally {
 pub fn Poster.draw<E>(self, write: fn([u8]) fails E, batch_size: Size = usual_batch_size) -> Tally {
   require batch_size > 0
 
+  drawn = overlay.of(@view, @traced)
+  colors = if @traced.is_empty() { palette.colors } else { palette.marked_colors }
   var tally = Tally {}, bytes = List<u8>()
   var stretches = List<png.Stretch>()  // Each batch uses their memory again.
-  var writer = png.start(@view.width, @view.height, palette.colors, edit bytes)
+  var writer = png.start(@view.width, @view.height, colors, edit bytes)
   write(bytes)
   for first in 0..@view.pixel_count() by batch_size {
     jobs = jobs_of(first, min(first + batch_size, @view.pixel_count()), @view.width)
     stretches.grow_to(jobs.size, png.Stretch.new())
     var tallies = List.filled(jobs.size, Tally {})
-    parallel.each_index(jobs.size, k => { tallies[k] = @run(jobs[k], edit stretches[k]) })
+    parallel.each_index(jobs.size, k => { tallies[k] = @run(jobs[k], drawn, edit stretches[k]) })
     for counts in tallies { tally.add(counts) }
     writer.add(stretches[..jobs.size], write)
   }
@@ -78,7 +82,7 @@ spec fn cover(jobs: [Job], start: Int, end: Int) -> Bool {
   }
 }
 
-fn Poster.run(self, job: Job, edit stretch: png.Stretch) -> Tally {
+fn Poster.run(self, job: Job, drawn: [Mark], edit stretch: png.Stretch) -> Tally {
   // The two make the same pixels, so no test would see the wrong one being used.
   claim if @method is :one_at_a_time { paint_side_by_side never called }
   claim if @method is :side_by_side { paint_plainly never called }
@@ -86,8 +90,10 @@ fn Poster.run(self, job: Job, edit stretch: png.Stretch) -> Tally {
   var room = [u8(0); max_job_size]
   edit inks = room[..job.size]
   @paint(job.first, edit inks)
+  tally = Tally.of(inks, @toy.magnets.size)  // Swings count even if they're then covered.
+  marks.draw(drawn, @view.width, job.first, edit inks)
   stretch.set(@view.width, job.first, inks)
-  Tally.of(inks, @toy.magnets.size)
+  tally
 }
 
 // Fills `inks` with the pixels from `first` on.

@@ -1,0 +1,53 @@
+// What's drawn over the picture.
+import ./marks { Coat, Mark, Shape }
+import ./palette { black_ink, cream_ink }
+import ./traces { Label, Trace }
+import ./view { View }
+
+// Sizes are in pixels, for a picture whose shorter side is this long. They grow with it.
+const usual_side = 512.0
+const line_radius = 0.55
+const edge_width = 0.5
+const ring_radius = 7.0
+
+// This is over half a pixel's diagonal, so a line covers every pixel that it passes through.
+const min_line_radius = 0.75
+const min_edge_width = 1.0
+const min_ring_radius = 3.5
+
+// Each mark lies over those before it.
+pub fn of(view: View, traced: [Trace]) -> List<Mark> { traced.map(swing => path_of(swing, view)) }
+
+pub fn scale_of(view: View) -> F64 { F64(view.shorter_side()) / usual_side }
+
+fn path_of(swing: Trace, view: View) -> Mark {
+  Mark { shape: route(swing, view), coats: coats_of(swing.label, scale_of(view)) }
+}
+
+// A ring at the start, and a line for each step.
+fn route(swing: Trace, view: View) -> Shape {
+  radius = max(ring_radius * scale_of(view), min_ring_radius)
+  margin = 2.0 * radius
+  var shape = Shape()
+  if view.place_of(swing.start, margin) is some(start) { shape.add_ring(start, radius) }
+  var before = swing.start
+  for place in swing.path {
+    if view.line_between(before, place, margin) is some([from, to]) { shape.add_line(from, to) }
+    before = place
+  }
+
+  shape
+}
+
+pub fn coats_of(label: Label, scale: F64) -> List<Coat> {
+  radius = max(line_radius * scale, min_line_radius)
+  match label {
+    :a => [Coat { ink: black_ink, radius }]
+    :b => edged(cream_ink, radius, scale)
+  }
+}
+
+pub fn edged(ink: u8, radius: F64, scale: F64) -> List<Coat> {
+  edge = max(edge_width * scale, min_edge_width)
+  [Coat { ink: black_ink, radius: radius + edge }, Coat { ink, radius }]
+}
