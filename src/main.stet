@@ -23,13 +23,15 @@ data Options {
   steps: u32 = 2000,  // how many steps a swing may take to settle
   center: Point = Point { x: 0.0, y: 0.0 },  // the point in the middle of the poster
   zoom: view.Zoom = 1.0,  // at 1, the poster's shorter side is 6 long
+  key: Bool,  // number the magnets
   traced: List<Point>,  // draw the path of a bob that's released here; give it once or twice
   plain: Bool,  // follow one swing at a time, which is slow and makes the same poster
 }
   where placed.size <= desk.max_magnets, "there are colors for only 8 magnets",
     placed.is_empty() or magnets is none, "give --magnets or --magnet, but not both",
     traced.size <= traces.Label.all.size, "--trace can be given only twice",
-    traced.is_empty() or steps <= traces.max_steps, "--trace needs --steps of 1,000,000 or fewer"
+    traced.is_empty() or steps <= traces.max_steps, "--trace needs --steps of 1,000,000 or fewer",
+    not key or min(width, height) >= 512, "--key needs a width and a height of at least 512"
 
 Options is cli.Cli {
   out as "OUT", placed as "--magnet X,Y", center as "--center X,Y", traced as "--trace X,Y"
@@ -46,6 +48,7 @@ fn Options.poster(self) -> Poster {
     view: View { width: @width, height: @height, center: @center, zoom: @zoom },
     method: if @plain { :one_at_a_time } else { :side_by_side },
     traced,
+    has_key: @key,
   }
 }
 

@@ -195,6 +195,13 @@ test "a third trace is refused, and so is one with too many steps" with scenario
   })
 }
 
+test "a key is refused if there's no room for it" with scenarios {
+  with_tool(() => {
+    expect_refused("--key --height 511", "--key needs a width and a height of at least 512")
+    expect_refused("--key --width 511", "--key needs a width and a height of at least 512")
+  })
+}
+
 test "a poster that can't be saved is reported before any work is done" with scenarios {
   with_tool(() => {
     expect run_command("nowhere/out.png --width 100000 --height 100000") == CommandResult {

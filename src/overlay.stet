@@ -1,5 +1,7 @@
 // What's drawn over the picture.
-import ./marks { Coat, Mark, Shape }
+import ./desk { Point }
+import ./lettering { Font }
+import ./marks { Coat, Mark, Place, Shape }
 import ./palette { black_ink, cream_ink }
 import ./traces { Label, Trace }
 import ./view { View }
@@ -9,6 +11,8 @@ const usual_side = 512.0
 const line_radius = 0.55
 const edge_width = 0.5
 const ring_radius = 7.0
+const disc_radius = 8.0
+const number_size = 9.0
 
 // This is over half a pixel's diagonal, so a line covers every pixel that it passes through.
 const min_line_radius = 0.75
@@ -16,9 +20,34 @@ const min_edge_width = 1.0
 const min_ring_radius = 3.5
 
 // Each mark lies over those before it.
-pub fn of(view: View, traced: [Trace]) -> List<Mark> { traced.map(swing => path_of(swing, view)) }
+pub fn of(view: View, traced: [Trace], magnets: [Point] = []) -> List<Mark> {
+  var drawn = traced.map(swing => path_of(swing, view))
+  scale = scale_of(view)
+  for index, magnet in reverse magnets {
+    center = view.place_of(magnet, 2.0 * disc_radius * scale) else continue
+    drawn.push(disc_at(center, scale))
+    drawn.push(number_at(center, index + 1, scale))
+  }
+
+  drawn
+}
 
 pub fn scale_of(view: View) -> F64 { F64(view.shorter_side()) / usual_side }
+
+fn disc_at(center: Place, scale: F64) -> Mark {
+  Mark { shape: Shape.line(center, center), coats: edged(cream_ink, disc_radius * scale, scale) }
+}
+
+fn number_at(center: Place, number: Int, scale: F64) -> Mark {
+  font = Font { size: nearest(number_size * scale) }
+  left = nearest(center.x - F64(font.width_of(1) - 1) / 2.0)
+  top = nearest(center.y - F64(font.capital_height() - 1) / 2.0)
+  font.write("{number}", left, top)
+}
+
+fn nearest(pixels: F64) -> Int {
+  pixels.round().to_int() else panic("a disc is near the picture")
+}
 
 fn path_of(swing: Trace, view: View) -> Mark {
   Mark { shape: route(swing, view), coats: coats_of(swing.label, scale_of(view)) }

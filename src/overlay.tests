@@ -102,3 +102,29 @@ test "a path is drawn up to where its numbers overflow" {
     expect (ink == black_ink) == (pixel / 9 == 4)
   }
 }
+
+test "a disc is centered on its magnet, and has its number" {
+  view = square(513)
+  number = each(1..=8)
+  magnets = List.filled(number - 1, Point { x: 3e38, y: 0.0 }) + [origin]
+  digit = inks_of([Font { size: 9 }.write("{number}", 253, 252)], view)
+  for pixel, ink in inks_of(of(view, [], magnets), view) {
+    squared = (pixel % 513 - 256).pow(2) + (pixel / 513 - 256).pow(2)
+    is_black = digit[pixel] != 0 or 64 < squared <= 81
+    expect ink == if is_black { black_ink } else if squared <= 64 { cream_ink } else { 0 }
+  }
+}
+
+test "the first disc lies over the others, and over both paths" {
+  view = square(512)
+  traced = Label.all.map(label => traces.follow(samples.usual, label, Point { x: 0.05, y: 0.0 }))
+  inks = inks_of(of(view, traced, [origin, origin, Point { x: 0.1, y: 0.0 }]), view)
+  for pixel, ink in inks_of(of(view, [], [origin]), view) { expect ink == 0 or ink == inks[pixel] }
+}
+
+test "a disc whose magnet is just outside is cut off at the edge" {
+  view = square(512)
+  inks = inks_of(of(view, [], [Point { x: 3.05, y: 0.0 }]), view)
+  expect inks.has(cream_ink)
+  for pixel, ink in inks { expect ink == 0 or pixel % 512 > 500 }
+}

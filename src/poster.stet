@@ -21,7 +21,14 @@ const min_job_size = 1024
 const max_job_size = 32768
 
 pub type Method = side_by_side | one_at_a_time
-pub data Poster { toy: Desk, view: View, method: Method, traced: List<Trace> = [] }
+
+pub data Poster {
+  toy: Desk,
+  view: View,
+  method: Method,
+  traced: List<Trace> = [],
+  has_key: Bool = false,
+}
 
 data Job { first: Int, size: Size }
 
@@ -36,8 +43,8 @@ pub data Tally {
 pub fn Poster.draw<E>(self, write: fn([u8]) fails E, batch_size: Size = usual_batch_size) -> Tally {
   require batch_size > 0
 
-  drawn = overlay.of(@view, @traced)
-  colors = if @traced.is_empty() { palette.colors } else { palette.marked_colors }
+  drawn = overlay.of(@view, @traced, if @has_key { @toy.magnets[..] } else { [] })
+  colors = if @has_key or @traced.size > 0 { palette.marked_colors } else { palette.colors }
   var tally = Tally {}, bytes = List<u8>()
   var stretches = List<png.Stretch>()  // Each batch uses their memory again.
   var writer = png.start(@view.width, @view.height, colors, edit bytes)
