@@ -31,4 +31,6 @@
   far away, so `--trace 3e38,3e38` makes a line across the picture.
 - The strip lists gray or white if even one pixel's swing has it, though its share may read 0.00%.
 - On a small picture, lines and rings stop shrinking, so that they stay unbroken and open.
+- The strip gives the numbers that were really used. Apart from the zoom they're 32-bit floats, so a
+  friction of 0.123456789 shows as 0.12345679, which makes the same poster.
 - A title of only spaces is allowed, and leaves its line blank.

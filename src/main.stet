@@ -4,6 +4,7 @@ import io
 import ./desk { Desk, Point }
 import ./png
 import ./poster { Poster, Tally }
+import ./strip
 import ./traces
 import ./view { View }
 
@@ -23,7 +24,8 @@ data Options {
   steps: u32 = 2000,  // how many steps a swing may take to settle
   center: Point = Point { x: 0.0, y: 0.0 },  // the point in the middle of the poster
   zoom: view.Zoom = 1.0,  // at 1, the poster's shorter side is 6 long
-  key: Bool,  // number the magnets
+  key: Bool,  // number the magnets, and add a strip below that explains the poster
+  title: strip.Title?,  // the strip's title ("Where will the pendulum stop?" by default)
   traced: List<Point>,  // draw the path of a bob that's released here; give it once or twice
   plain: Bool,  // follow one swing at a time, which is slow and makes the same poster
 }
@@ -31,10 +33,18 @@ data Options {
     placed.is_empty() or magnets is none, "give --magnets or --magnet, but not both",
     traced.size <= traces.Label.all.size, "--trace can be given only twice",
     traced.is_empty() or steps <= traces.max_steps, "--trace needs --steps of 1,000,000 or fewer",
-    not key or min(width, height) >= 512, "--key needs a width and a height of at least 512"
+    not key or min(width, height) >= strip.min_side,
+    "--key needs a width and a height of at least 512",
+    not key or png.Side.of(height + strip.height_for(width, height)) is not none,
+    "--key would make the file too tall for a PNG",
+    key or title is none, "--title needs --key"
 
 Options is cli.Cli {
-  out as "OUT", placed as "--magnet X,Y", center as "--center X,Y", traced as "--trace X,Y"
+  out as "OUT",
+  placed as "--magnet X,Y",
+  center as "--center X,Y",
+  traced as "--trace X,Y",
+  title as "--title TEXT"
 }
 
 fn Options.poster(self) -> Poster {
@@ -49,6 +59,7 @@ fn Options.poster(self) -> Poster {
     method: if @plain { :one_at_a_time } else { :side_by_side },
     traced,
     has_key: @key,
+    title: @title else strip.usual_title,
   }
 }
 

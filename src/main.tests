@@ -199,6 +199,22 @@ test "a key is refused if there's no room for it" with scenarios {
   with_tool(() => {
     expect_refused("--key --height 511", "--key needs a width and a height of at least 512")
     expect_refused("--key --width 511", "--key needs a width and a height of at least 512")
+    expect_refused("--key --height 2147483478", "--key would make the file too tall for a PNG")
+    expect run_command("nowhere/out.png --key --height 2147483477").exit_code == 1
+  })
+}
+
+test "a bad title is refused, and so is one without a key" with scenarios {
+  with_tool(() => {
+    for title in ["", "x".repeat(61), "café", "a\u{1f}b", "a\u{7f}"] {
+      expect_refused(
+        "--key --title={title}",
+        "--title: has to be 1 to 60 printable ASCII characters",
+      )
+    }
+
+    expect_refused("--title Chaos", "--title needs --key")
+    expect run_command("nowhere/out.png --key --title {"~".repeat(60)}").exit_code == 1
   })
 }
 

@@ -7,6 +7,7 @@ import ./palette
 import ./pipeline { Pipeline }
 import ./plain
 import ./png
+import ./strip { Entry, Row }
 import ./traces { Trace }
 import ./view { View }
 import ./weights
@@ -28,6 +29,7 @@ pub data Poster {
   method: Method,
   traced: List<Trace> = [],
   has_key: Bool = false,
+  title: strip.Title = strip.usual_title,
 }
 
 data Job { first: Int, size: Size }
@@ -47,7 +49,7 @@ pub fn Poster.draw<E>(self, write: fn([u8]) fails E, batch_size: Size = usual_ba
   colors = if @has_key or @traced.size > 0 { palette.marked_colors } else { palette.colors }
   var tally = Tally {}, bytes = List<u8>()
   var stretches = List<png.Stretch>()  // Each batch uses their memory again.
-  var writer = png.start(@view.width, @view.height, colors, edit bytes)
+  var writer = png.start(@view.width, @view.height + @strip_height(), colors, edit bytes)
   write(bytes)
   for first in 0..@view.pixel_count() by batch_size {
     jobs = jobs_of(first, min(first + batch_size, @view.pixel_count()), @view.width)
@@ -58,10 +60,34 @@ pub fn Poster.draw<E>(self, write: fn([u8]) fails E, batch_size: Size = usual_ba
     writer.add(stretches[..jobs.size], write)
   }
 
+  if @has_key { @add_strip(tally, batch_size, edit writer, write) }
   bytes.clear()
   writer.finish(edit bytes)
   write(bytes)
   tally
+}
+
+fn Poster.strip_height(self) -> Int {
+  if @has_key { strip.height_for(@view.width, @view.height) } else { 0 }
+}
+
+// The strip comes last in the file, so by now the shares are known.
+fn Poster.add_strip<E>(
+  self,
+  tally: Tally,
+  batch_size: Size,
+  edit writer: png.Writer,
+  write: fn([u8]) fails E,
+) {
+  drawn = strip.lay_out(@view, @title, @key_rows(tally))
+  size = @view.width * @strip_height()
+  var stretches = [png.Stretch.new()]
+  for first in 0..size by batch_size {
+    var inks = List.filled(min(batch_size, size - first), palette.cream_ink)
+    marks.draw(drawn, @view.width, first, edit inks)
+    stretches[0].set(@view.width, @view.pixel_count() + first, inks)
+    writer.add(stretches, write)
+  }
 }
 
 fn jobs_of(start: Int, end: Int, width: png.Side) -> List<Job> {
@@ -243,8 +269,52 @@ fn Poster.unsettled_meaning(self) -> Text { "not settled after {step_count(@toy.
 fn step_count(steps: Int) -> Text { steps.with_noun("step", "steps") }
 
 fn Poster.legend_line(self, hue: palette.Hue, pixels: Int, meaning: Str) -> Text {
+  "{hue.name.pad_end(6)} {@share(pixels).pad_start(7)}  {meaning}"
+}
+
+fn Poster.share(self, pixels: Int) -> Text {
   percent = 100.0 * F64(pixels) / F64(@view.pixel_count())
-  "{hue.name.pad_end(6)} {percent.to_fixed(2).pad_start(6)}%  {meaning}"
+  "{percent.to_fixed(2)}%"
+}
+
+// What the strip says below its title.
+fn Poster.key_rows(self, tally: Tally) -> List<Row> {
+  winners = List.filled_by(@toy.magnets.size, magnet => {
+    @swatch(:settled(magnet, 0), "Magnet {magnet + 1}: {@share(tally.won[magnet]).pad_start(6)}")
+  })
+
+  var others = Row()
+  if tally.stopped > 0 {
+    others.push(@swatch(:stopped, "{stopped_meaning}: {@share(tally.stopped)}"))
+  }
+
+  if tally.unsettled > 0 {
+    others.push(@swatch(:unsettled, "{@unsettled_meaning()}: {@share(tally.unsettled)}"))
+  }
+
+  swings = @traced.map(swing => Entry {
+    sample: :line(swing.label),
+    text: "Swing {swing.label.letter} from {swing.start.x}, {swing.start.y}",
+  })
+
+  settings = [
+    "Friction {@toy.friction}",
+    "Steps {Int(@toy.max_steps).with_commas()}",
+    "Center {@view.center.x}, {@view.center.y}",
+    "Zoom {@view.zoom}",
+  ]
+  [
+    [Entry { text: "Each point is colored by where a pendulum released" }],
+    [Entry { text: "there stops, and longer swings are darker." }],
+    winners,
+    others,
+    swings,
+    settings.map(text => Entry { text }),
+  ]
+}
+
+fn Poster.swatch(self, outcome: desk.Outcome, text: Str) -> Entry {
+  Entry { sample: :swatch(palette.ink(outcome, @toy.friction)), text }
 }
 
 // Adding 0 turns a rounded -0 into 0.

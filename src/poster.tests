@@ -1,5 +1,6 @@
 import ./decoders { read_png }
 import ./desk { Point }
+import ./samples
 
 type Small = Int where 1 <= it <= 9
 
@@ -45,4 +46,83 @@ test "jobs cover their batch in order, with no gaps" (start: u32, size: u32, wid
   }
 
   expect covered == end
+}
+
+fn keyed(toy: Desk, side: Int = 512) -> Poster {
+  frame = View {
+    width: side,
+    height: side,
+    center: Point { x: 0.125, y: -1.0001 },
+    zoom: 0.987654321,
+  }
+
+  Poster { toy, view: frame, method: :side_by_side, has_key: true }
+}
+
+test "the key gives the shares, the traces and the settings" {
+  toy = samples.usual
+  traced: List<Trace> = [
+    traces.follow(toy, :a, Point { x: 1.0, y: 1.0 }),
+    traces.follow(toy, :b, Point { x: 1.001, y: -1.0 }),
+  ]
+  tally = Tally { won: [500_000, 0, 250_000, 0, 0, 0, 0, 0], stopped: 1, unsettled: 249_999 }
+  entries = Poster { ..keyed(toy, 1000), traced }.key_rows(tally)[2..].flat_map(row => row)
+  expect entries == [
+    Entry { sample: :swatch(1), text: "Magnet 1: 50.00%" },
+    Entry { sample: :swatch(32), text: "Magnet 2:  0.00%" },
+    Entry { sample: :swatch(63), text: "Magnet 3: 25.00%" },
+    Entry { sample: :swatch(249), text: "stopped away from every magnet: 0.00%" },
+    Entry { sample: :swatch(0), text: "not settled after 2,000 steps: 25.00%" },
+    Entry { sample: :line(:a), text: "Swing A from 1, 1" },
+    Entry { sample: :line(:b), text: "Swing B from 1.001, -1" },
+    Entry { text: "Friction 0.2" },
+    Entry { text: "Steps 2,000" },
+    Entry { text: "Center 0.125, -1.0001" },
+    Entry { text: "Zoom 0.987654321" },
+  ]
+}
+
+test "the key leaves out gray or white if no swing has it" {
+  tally = Tally { stopped: each(0, 1), unsettled: each(0, 1) }
+  shown =
+    keyed(samples.usual).key_rows(tally).flat_map(row => row.filter_map(entry => entry.sample))
+  expect shown.has(:swatch(249)) == (tally.stopped == 1)
+  expect shown.has(:swatch(0)) == (tally.unsettled == 1)
+}
+
+test "the longest key fits on the smallest strips" {
+  far = Point { x: -1e20, y: -1e20 }  // No F32 takes more characters to write.
+  toy = Desk(desk.ring(8), friction: 1e20, max_steps: u32.max_value())
+  traced = traces.Label.all.map(label => traces.follow(toy.with_limit(0), label, far))
+  side = each(512, 513, 528, 540, 576)
+  frame = View { width: side, height: side, center: far, zoom: 1.2345678901234567e-6 }
+  tally = Tally { won: [side * side; 8], stopped: side * side, unsettled: side * side }
+  rows = Poster { ..keyed(toy), view: frame, traced }.key_rows(tally)
+  samples.expect_apart(strip.lay_out(frame, "_".repeat(each(1, 60)), rows), side, side / 3)
+}
+
+test "the strip goes below the picture, and no path or disc reaches it" {
+  // The second magnet is on the bottom edge, and the path goes over that edge.
+  toy = Desk([Point { x: 0.0, y: 0.0 }, Point { x: 1.0, y: -4.04 }], friction: 0.2, max_steps: 9)
+  plan = Poster { ..keyed(toy), traced: [traces.follow(toy, :a, Point { x: 0.0, y: -4.1 })] }
+  var file = List<u8>(), bare_file = List<u8>()
+  tally = plan.draw(bytes => file.extend(bytes), 9999)
+  expect tally
+    == Poster { ..plan, has_key: false, traced: [] }.draw(bytes => bare_file.extend(bytes))
+
+  var over = List.filled(512 * 512, u8(0)), below = List.filled(512 * 170, palette.cream_ink)
+  marks.draw(overlay.of(plan.view, plan.traced, toy.magnets), 512, 0, edit over)
+  marks.draw(
+    strip.lay_out(plan.view, "Where will the pendulum stop?", plan.key_rows(tally)),
+    512,
+    0,
+    edit below,
+  )
+  var pixels = read_png(bare_file).pixels + below.map(ink => palette.marked_colors[ink])
+  for pixel, ink in over {
+    if ink != 0 { pixels[pixel] = palette.marked_colors[ink] }
+  }
+
+  expect over.last_items(512).has(palette.cream_ink)
+  expect read_png(file) == decoders.Picture { width: 512, height: 682, pixels }
 }

@@ -1,7 +1,7 @@
 // Desks, release points and the right answers, for the tests.
 import random
 import ./desk { Desk, Outcome, Point }
-import ./marks { Place }
+import ./marks { Mark, Place }
 import ./plain
 
 pub const usual = usual_with(desk.ring(3))
@@ -29,4 +29,21 @@ pub fn distance_to_line(place: Place, from: Place, to: Place) -> F64 {
   (dx, dy) = (to.x - from.x, to.y - from.y)
   along = if from == to { 0.0 } else { ((x * dx + y * dy) / (dx * dx + dy * dy)).clamp(0.0, 1.0) }
   ((x - along * dx).powi(2) + (y - along * dy).powi(2)).sqrt()
+}
+
+// Each mark shows, keeps clear of the strip's edges, and shares no pixel with another.
+pub fn expect_apart(drawn: [Mark], width: Int, height: Int) {
+  var is_taken = List.filled(width * height, false)
+  for mark in drawn {
+    var inks = List.filled(width * height, u8(255))
+    marks.draw([mark], width, 0, edit inks)
+    expect inks.any(ink => ink != 255)
+    for pixel, ink in inks {
+      if ink == 255 { continue }
+      expect not is_taken[pixel]
+        and 2 < pixel % width < width - 3
+        and 2 < pixel / width < height - 3
+      is_taken[pixel] = true
+    }
+  }
 }

@@ -1,25 +1,8 @@
 import ./desk { Point }
+import ./samples
 
 fn entry(size: Int, sample: Sample? = none) -> Entry {
   Entry { sample, text: "W,_Q".repeat(size).first_bytes(size) }
-}
-
-// Each mark shows, keeps clear of the strip's edges, and shares no pixel with another.
-pub fn expect_apart(drawn: [Mark], view: View) {
-  (width, height) = (view.width, height_for(view.width, view.height))
-  var is_taken = List.filled(width * height, false)
-  for mark in drawn {
-    var inks = List.filled(width * height, u8(255))
-    marks.draw([mark], width, 0, edit inks)
-    expect inks.any(ink => ink != 255)
-    for pixel, ink in inks {
-      if ink == 255 { continue }
-      expect not is_taken[pixel]
-        and 2 < pixel % width < width - 3
-        and 2 < pixel / width < height - 3
-      is_taken[pixel] = true
-    }
-  }
 }
 
 test "nothing overlaps, is cut off or is left out" {
@@ -34,7 +17,7 @@ test "nothing overlaps, is cut off or is left out" {
   ]
   drawn = lay_out(view, entry(each(1, 29, 60)).text, rows)
   expect drawn.size == 2 + 2 * (swatches.size + 2)
-  expect_apart(drawn, view)
+  samples.expect_apart(drawn, width, min(width, height) / 3)
 }
 
 test "a row is wrapped between entries, only when it has to be" {
