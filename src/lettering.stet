@@ -117,14 +117,17 @@ fn strokes_of(character: u8) -> Str {
     '5' => "8,0 0,0 0,5 4,5 ~8,5 8,8 ~8,12 4,12 ~1,12 0,10"
     '6' => "6,0 ~0,0 0,6 0,8 ~0,12 4,12 ~8,12 8,8 ~8,5 4,5 ~2,5 0,6"
     '7' => "0,0 8,0 3,12"
-    '8' => "4,6 ~0,6 0,3 ~0,0 4,0 ~8,0 8,3 ~8,6 4,6 ~0,6 0,9 ~0,12 4,12 ~8,12 8,9 ~8,6 4,6"
+    '8' => "4,6 ~0,5 0,2.9 ~0,0 4,0 ~8,0 8,2.9 ~8,5 4,6 ~0,7 0,9 ~0,12 4,12 ~8,12 8,9 ~8,7 4,6"
     '9' => "2,12 ~8,12 8,6 8,4 ~8,0 4,0 ~0,0 0,4 ~0,7 4,7 ~6,7 8,6"
     ' ' => ""
     '!' => "4,0 4,8 | 4,12 4,12"
     '"' => "2,0 2,4 | 6,0 6,4"
     '#' => "2,1 2,11 | 6,1 6,11 | 0,4 8,4 | 0,8 8,8"
     '$' => "8,2 3,2 ~0,2 0,4 ~0,6 4,6 ~8,6 8,8 ~8,10 5,10 0,10 | 4,0 4,12"
-    '%' => "0,0 3,0 3,3 0,3 0,0 | 8,2 0,10 | 5,9 8,9 8,12 5,12 5,9"
+    '%' => """
+      1.5,0 ~0,0 0,1.5 ~0,3 1.5,3 ~3,3 3,1.5 ~3,0 1.5,0 | 8,2 0,10
+      | 6.5,9 ~5,9 5,10.5 ~5,12 6.5,12 ~8,12 8,10.5 ~8,9 6.5,9
+      """
     '&' => "8,12 2,4 ~0,0 4,0 ~8,1 3,5 ~0,7 0,9 ~0,12 3,12 ~6,12 8,7"
     '\'' => "4,0 4,4"
     '(' => "6,0 ~2,2 2,6 ~2,11 6,13"

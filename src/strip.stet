@@ -8,6 +8,9 @@ import ./view { View }
 // The picture's sides have to be at least this long.
 pub const min_side = 512
 
+// Below a long title the rest shrinks too, so that the title stands out, but only down to this.
+const easily_read_size = 8
+
 // These are in characters.
 const sample_width = 3
 const entry_gap = 2
@@ -36,7 +39,8 @@ pub fn lay_out(view: View, title: Title, rows: [Row]) -> List<Mark> {
   heading = largest_font(height / 8, font => font.width_of(title.size) <= room)
   top = margin + heading.line_height()
   room_below = height - margin - top
-  body = largest_font(min(height / 17, heading.size), font => fits(rows, font, room, room_below))
+  max_body_size = min(height / 21, max(heading.size * 3 / 4, easily_read_size))
+  body = largest_font(max_body_size, font => fits(rows, font, room, room_below))
 
   var drawn: List<Mark> = [heading.write(title, margin, margin)]
   lines = wrapped(rows, body, room)
