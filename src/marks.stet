@@ -55,12 +55,22 @@ pub fn Shape.add_ring(edit self, center: Place, radius: F64) {
 
 // Draws the marks in order on `inks`, which are the pixels from `first` on, in rows of `width`.
 pub fn draw(marks: [Mark], width: Side, first: Int, edit inks: [u8]) {
+  claim every i, ink in inks { ink == (old inks)[i] or have_ink(marks, ink) }
+
   for mark in marks {
     for coat in mark.coats { mark.shape.draw(coat, width, first, edit inks) }
   }
 }
 
+pub spec fn have_ink(marks: [Mark], ink: u8) -> Bool {
+  any mark in marks {
+    any coat in mark.coats { coat.ink == ink }
+  }
+}
+
 fn Shape.draw(self, coat: Coat, width: Side, first: Int, edit inks: [u8]) {
+  claim every i, ink in inks { ink == (old inks)[i] or ink == coat.ink }
+
   (top, bottom) = (F64(first / width), F64((first + inks.size - 1) / width))
   for piece in @pieces {
     if piece.bottom + coat.radius < top or piece.top - coat.radius > bottom { continue }
@@ -71,6 +81,8 @@ fn Shape.draw(self, coat: Coat, width: Side, first: Int, edit inks: [u8]) {
 }
 
 fn draw_line(from: Place, to: Place, coat: Coat, width: Side, first: Int, edit inks: [u8]) {
+  claim every i, ink in inks { ink == (old inks)[i] or ink == coat.ink }
+
   rows = Span { low: min(from.y, to.y) - coat.radius, high: max(from.y, to.y) + coat.radius }
   (top, below) = rows.pixels_in(first / width, (first + inks.size).ceil_div(width))
   for row in top..below {

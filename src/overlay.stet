@@ -21,6 +21,9 @@ const min_ring_radius = 3.5
 
 // Each mark lies over those before it.
 pub fn of(view: View, traced: [Trace], magnets: [Point] = []) -> List<Mark> {
+  claim is_black_and_cream(result)
+  claim if traced.is_empty() and magnets.is_empty() { result.is_empty() }
+
   var drawn = traced.map(swing => path_of(swing, view))
   scale = scale_of(view)
   for index, magnet in reverse magnets {
@@ -30,6 +33,12 @@ pub fn of(view: View, traced: [Trace], magnets: [Point] = []) -> List<Mark> {
   }
 
   drawn
+}
+
+pub spec fn is_black_and_cream(drawn: [Mark]) -> Bool {
+  every mark in drawn {
+    every coat in mark.coats { coat.ink == black_ink or coat.ink == cream_ink }
+  }
 }
 
 pub fn scale_of(view: View) -> F64 { F64(view.shorter_side()) / usual_side }

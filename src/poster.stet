@@ -116,16 +116,31 @@ spec fn cover(jobs: [Job], start: Int, end: Int) -> Bool {
 }
 
 fn Poster.run(self, job: Job, drawn: [Mark], edit stretch: png.Stretch) -> Tally {
+  proved require overlay.is_black_and_cream(drawn)
+
   // The two make the same pixels, so no test would see the wrong one being used.
   claim if @method is :one_at_a_time { paint_side_by_side never called }
   claim if @method is :side_by_side { paint_plainly never called }
 
   var room = [u8(0); max_job_size]
   edit inks = room[..job.size]
-  @paint(job.first, edit inks)
-  tally = Tally.of(inks, @toy.magnets.size)  // Swings count even if they're then covered.
-  marks.draw(drawn, @view.width, job.first, edit inks)
+  tally = @paint_and_mark(job.first, drawn, edit inks)
   stretch.set(@view.width, job.first, inks)
+  tally
+}
+
+fn Poster.paint_and_mark(self, first: Int, drawn: [Mark], edit inks: [u8]) -> Tally {
+  proved require overlay.is_black_and_cream(drawn)
+  claim if weights.are_exact() {
+    every i, ink in inks {
+      ink == palette.ink(outcome_at(@toy, @view, first + i), @toy.friction)
+        or (drawn.size > 0 and (ink == palette.black_ink or ink == palette.cream_ink))
+    }
+  }
+
+  @paint(first, edit inks)
+  tally = Tally.of(inks, @toy.magnets.size)  // Swings count even if they're then covered.
+  marks.draw(drawn, @view.width, first, edit inks)
   tally
 }
 
