@@ -117,7 +117,11 @@ fn strokes_of(character: u8) -> Str {
     '5' => "8,0 0,0 0,5 4,5 ~8,5 8,8 ~8,12 4,12 ~1,12 0,10"
     '6' => "6,0 ~0,0 0,6 0,8 ~0,12 4,12 ~8,12 8,8 ~8,5 4,5 ~2,5 0,6"
     '7' => "0,0 8,0 3,12"
-    '8' => "4,6 ~0,5 0,2.9 ~0,0 4,0 ~8,0 8,2.9 ~8,5 4,6 ~0,7 0,9 ~0,12 4,12 ~8,12 8,9 ~8,7 4,6"
+    // At the smallest size its tenths round to whole pixels, which keeps its waist.
+    '8' => """
+      4,6 ~0,6 0,2.9 0,3 ~0,0 4,0 ~8,0 8,3 8,2.9 ~8,6 4,6
+      ~0,6 0,9 0,8.9 ~0,12 4,12 ~8,12 8,8.9 8,9 ~8,6 4,6
+      """
     '9' => "2,12 ~8,12 8,6 8,4 ~8,0 4,0 ~0,0 0,4 ~0,7 4,7 ~6,7 8,6"
     ' ' => ""
     '!' => "4,0 4,8 | 4,12 4,12"

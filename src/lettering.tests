@@ -29,18 +29,18 @@ test "no character touches its neighbors, or the next line" {
 }
 
 test "small letters are crisp" {
-  found = inked("Hot", Font { size: 6 })
+  found = inked("Hot80", Font { size: 6 })
   rows = List.filled_by(
     7,
-    y => List.filled_by(17, x => if found.has((x, y)) { "#" } else { "." }).join(""),
+    y => List.filled_by(29, x => if found.has((x, y)) { "#" } else { "." }).join(""),
   )
   expect rows.join("\n") == """
-    #...#..###..#####
-    #...#.#...#...#..
-    #...#.#...#...#..
-    #####.#...#...#..
-    #...#.#...#...#..
-    #...#.#...#...#..
-    #...#..###....#..
+    #...#..###..#####..###...###.
+    #...#.#...#...#...#...#.#...#
+    #...#.#...#...#...#...#.#...#
+    #####.#...#...#....###..#.#.#
+    #...#.#...#...#...#...#.#.#.#
+    #...#.#...#...#...#...#.#...#
+    #...#..###....#....###...###.
     """
 }
