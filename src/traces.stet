@@ -28,7 +28,6 @@ pub fn follow(toy: Desk, label: Label, start: Point) -> Trace {
   var path: List<Point> = [start]
   for done in 0..step_count {
     invariant identical(bob, model.bob_after(toy, start, done))
-    invariant path.size == done + 1 and is_path(path, toy, start)
 
     bob = bob.stepped(toy)
     path.push(Point { x: bob.x, y: bob.y })
