@@ -1,5 +1,4 @@
 // Which release point each pixel stands for, and where points and lines of the desk are shown.
-import arrays
 import ./desk { Point }
 import ./marks { Place }
 import ./png { Side }
@@ -93,12 +92,12 @@ pub fn View.line_between(self, a: Point, b: Point, margin: F64) -> [Place; 2]? {
   (across, upward) = (@reach(@width, margin), @reach(@height, margin))
   (dx, dy) = offset(b, a)
   if dx.abs() >= dy.abs() {
-    ends = try cut_shallow_line(a, b, @center, across, upward)
-    return arrays.map(ends, ((right, up)) => @place_at(right, up))
+    [from, to] = try cut_shallow_line(a, b, @center, across, upward)
+    return [@place_at(from.0, from.1), @place_at(to.0, to.1)]
   }
 
-  ends = try cut_shallow_line(flipped(a), flipped(b), flipped(@center), upward, across)
-  arrays.map(ends, ((up, right)) => @place_at(right, up))
+  [from, to] = try cut_shallow_line(flipped(a), flipped(b), flipped(@center), upward, across)
+  [@place_at(from.1, from.0), @place_at(to.1, to.0)]
 }
 
 // Cuts a line that's no steeper than 45 degrees at the sides of a box, which reaches this far each
