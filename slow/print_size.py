@@ -1,5 +1,5 @@
 #!/usr/bin/env python3
-# Checks a poster of print size, which takes minutes on the unoptimized build that test/'s scripts get.
+# Checks a poster of print size. Without --thorough, `stet test --scripts` would take minutes on it.
 #
 #     stet build && PROGRAM=tmp/main slow/print_size.py
 import pathlib
