@@ -1,8 +1,12 @@
 # Notes
 
 ## Open questions
-- Does a traced swing count for "leave out gray or white if no swing has it"? I took it that only the
-  pixels' swings do, since a path is never drawn in its ending's color.
+- Is it right to refuse a `--color` that would break rule 4 or 7? The ticket doesn't list those among
+  the colors that can't be used, but I kept the rules. So `ffffff` and `000000` are refused, and so is
+  one color for two magnets. Shades count too: `cccccc` fades to the poster's gray, and `0072b2` and
+  `0072b3` fade to the same color.
+- Should a very dark `--color` fade some other way? Every color fades toward `100c2c`, as the ticket
+  asks. So one that's darker than that gets lighter, though the strip says that longer swings are darker.
 
 ## What must always hold
 1. Every pixel that isn't drawn on is what I'd get by following that one swing by itself, whichever
@@ -11,13 +15,16 @@
    At the moment that it wins, the bob is both slow and close to it.
 3. A swing gets all the steps that I allowed, and no more. More steps never take a pixel away from its
    magnet.
-4. Gray and white are never a magnet's color, and no two magnets share a color.
+4. Gray and white are never a magnet's color, and no two magnets share a color. That covers every
+   shade, of usual and chosen colors alike.
 5. The poster opens in any viewer, with each pixel where its release point is.
 6. A run that fails doesn't spoil the poster that I already had.
 7. Each pixel of the picture is black, cream, or exactly what it is without `--key` and `--trace`. No
    swing's color is black or cream.
 8. A trace is the very swing that the poster follows: from a pixel's release point, it has that pixel's
    ending and steps.
+9. Choosing colors changes no swing's ending or steps, and no share.
+10. Without `--color`, the file, legend and speed are as they were before that option.
 
 ## Other rules
 - A swing is looked at before its first step and after each one, the last included. So a pendulum
@@ -29,8 +36,12 @@
   about 50,000 for 512 pixels, and 7,000 for 3,508, and sooner if the center is over 4 from the middle.
 - A path has overflowed once the bob's place isn't a finite number. Until then it's drawn, from however
   far away, so `--trace 3e38,3e38` makes a line across the picture.
-- The strip lists gray or white if even one pixel's swing has it, though its share may read 0.00%.
+- The strip lists gray or white if even one pixel's swing has it, though its share may read 0.00%. A
+  traced swing doesn't count.
 - On a small picture, lines and rings stop shrinking, so that they stay unbroken and open.
 - The strip gives the numbers that were really used. Apart from the zoom they're 32-bit floats, so a
   friction of 0.123456789 shows as 0.12345679, which makes the same poster.
 - A title of only spaces is allowed, and leaves its line blank.
+- Whether a `--color` can be used depends only on the desk's magnets and their colors. All 31 shades
+  count, even if no swing is long enough for some, and black and cream are refused even with no marks.
+- Only an exact match is a clash. Colors that merely look alike, such as `fefefe` and white, are allowed.
