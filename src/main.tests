@@ -5,6 +5,7 @@ import ./palette
 
 const red: [u8; 3] = [255, 92, 70]
 const white: [u8; 3] = [255, 255, 255]
+const usual_colors = palette.usual.colors()
 
 fn with_tool(scene: fn()) {
   scenarios.run(main, autostart: false, files: [("old.png", "an old poster")], scene)
@@ -62,8 +63,8 @@ test "a view that's too wide for the arithmetic has no winners" with scenarios {
 fn name_of(color: [u8; 3]) -> Text {
   if color == white { return "white" }
   if color == [200, 200, 200] { return "gray" }
-  ink = palette.colors.find(color) else panic("it's not in the palette")
-  palette.hues[(ink - 1) / 31].name
+  ink = usual_colors.find(color) else panic("it's not in the palette")
+  palette.usual.hues[(ink - 1) / 31].name
 }
 
 // This also checks that the poster has its colors in the legend's shares.

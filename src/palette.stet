@@ -8,7 +8,7 @@ pub data Hue { name: Text, rgb: [u8; 3] }
 pub const unsettled_hue = Hue { name: "white", rgb: [255, 255, 255] }
 pub const stopped_hue = Hue { name: "gray", rgb: [200, 200, 200] }
 
-pub const hues: [Hue; desk.max_magnets] = [
+const usual_hues: [Hue; desk.max_magnets] = [
   Hue { name: "red", rgb: [255, 92, 70] },
   Hue { name: "yellow", rgb: [255, 214, 92] },
   Hue { name: "teal", rgb: [46, 208, 190] },
@@ -26,14 +26,26 @@ const stopped_ink = u8(1 + desk.max_magnets * shades)
 const shadow: [u8; 3] = [16, 12, 44]
 const deepest_fade_percent = 66
 
-pub const colors: List<[u8; 3]> = [unsettled_hue.rgb]
-  + hues.flat_map(hue => List.filled_by(shades, shade => faded(hue, shade)))
-  + [stopped_hue.rgb]
-
 // A poster with marks on it has two more inks. One without doesn't list them in its file.
-pub const marked_colors: List<[u8; 3]> = colors + [[0, 0, 0], [255, 248, 220]]
 pub const black_ink = stopped_ink + 1
 pub const cream_ink = stopped_ink + 2
+const black_hue = Hue { name: "black", rgb: [0, 0, 0] }
+const cream_hue = Hue { name: "cream", rgb: [255, 248, 220] }
+
+// A hue for each magnet.
+pub type Palette { pub readonly hues: List<Hue> } where hues.size <= desk.max_magnets
+
+pub const usual = Palette { hues: copy usual_hues[..] }
+
+// The inks of magnets that aren't there keep their usual colors, which no pixel has.
+pub fn Palette.colors(self) -> List<[u8; 3]> {
+  hues = @hues + usual_hues[@hues.size..]
+  [unsettled_hue.rgb]
+    + List.filled_by(hues.size * shades, i => faded(hues[i / shades], i % shades))
+    + [stopped_hue.rgb]
+}
+
+pub fn Palette.marked_colors(self) -> List<[u8; 3]> { @colors() + [black_hue.rgb, cream_hue.rgb] }
 
 fn faded(hue: Hue, shade: Int) -> [u8; 3] {
   percent = deepest_fade_percent * shade / (shades - 1)
@@ -79,13 +91,15 @@ spec fn is_shade_of(an_ink: u8, magnet: Int) -> Bool { 31 * magnet < an_ink <= 3
 
 // Two swings look the same on a poster only if one magnet won both, or both ended the same way.
 pub proof fn color_tells_the_winner(a: Outcome, b: Outcome, friction: Friction) {
+  spec colors = usual.colors()
   claim if colors[ink(a, friction)] == colors[ink(b, friction)] { winner(a) == winner(b) }
   claim colors[ink(:stopped, friction)] != colors[ink(:unsettled, friction)]
 }
 
 // Marks can't be taken for swings, and their inks change no swing's color.
 pub proof fn marks_have_their_own_colors(outcome: Outcome, friction: Friction) {
-  spec color = colors[ink(outcome, friction)]
+  spec marked_colors = usual.marked_colors()
+  spec color = usual.colors()[ink(outcome, friction)]
   claim marked_colors[black_ink] == [0, 0, 0] and marked_colors[cream_ink] == [255, 248, 220]
   claim color != [0, 0, 0] and color != [255, 248, 220]
   claim marked_colors[ink(outcome, friction)] == color

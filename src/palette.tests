@@ -1,3 +1,5 @@
+const colors = usual.colors()
+
 test "no two inks have the same color" {
   expect colors.size == 250
   expect Set.of(colors).size == colors.size
@@ -9,7 +11,7 @@ test "a swing that never settled is white, and one that stopped is gray" {
 }
 
 test "the shortest swing has its magnet's own color" {
-  for magnet, hue in hues { expect colors[ink(:settled(magnet, 0), 0.2)] == hue.rgb }
+  for magnet, hue in usual.hues { expect colors[ink(:settled(magnet, 0), 0.2)] == hue.rgb }
 }
 
 fn brightness(magnet: MagnetIndex, steps: u32, friction: Friction) -> Int {
@@ -21,7 +23,7 @@ test "a longer swing is never brighter" (magnet: MagnetIndex, a: u16, b: u16) {
 }
 
 test "the longest swing is dark, but not black" {
-  for magnet in 0..hues.size { expect 150 < brightness(magnet, u32.max_value(), 0.2) < 260 }
+  for magnet in 0..usual.hues.size { expect 150 < brightness(magnet, u32.max_value(), 0.2) < 260 }
 }
 
 test "each ink is counted for its own magnet, and no other" {

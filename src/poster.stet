@@ -3,7 +3,7 @@ import parallel
 import ./desk { Desk, Report }
 import ./marks { Mark }
 import ./overlay
-import ./palette
+import ./palette { Palette }
 import ./pipeline { Pipeline }
 import ./plain
 import ./png
@@ -30,7 +30,8 @@ pub data Poster {
   traced: List<Trace> = [],
   has_key: Bool = false,
   title: strip.Title = strip.usual_title,
-}
+  palette: Palette = palette.usual,
+} where toy.magnets.size <= palette.hues.size
 
 data Job { first: Int, size: Size }
 
@@ -46,7 +47,7 @@ pub fn Poster.draw<E>(self, write: fn([u8]) fails E, batch_size: Size = usual_ba
   require batch_size > 0
 
   drawn = overlay.of(@view, @traced, if @has_key { @toy.magnets[..] } else { [] })
-  colors = if @has_key or @traced.size > 0 { palette.marked_colors } else { palette.colors }
+  colors = if @has_key or @traced.size > 0 { @palette.marked_colors() } else { @palette.colors() }
   var tally = Tally {}, bytes = List<u8>()
   var stretches = List<png.Stretch>()  // Each batch uses their memory again.
   var writer = png.start(@view.width, @view.height + @strip_height(), colors, edit bytes)
@@ -257,7 +258,7 @@ pub fn Poster.legend(self, tally: Tally) -> Text {
   var lines = List<Text>()
   for index, magnet in @toy.magnets {
     meaning = "magnet at {coordinate(magnet.x)}, {coordinate(magnet.y)}"
-    lines.push(@legend_line(palette.hues[index], tally.won[index], meaning))
+    lines.push(@legend_line(@palette.hues[index], tally.won[index], meaning))
   }
 
   lines.push(@legend_line(palette.stopped_hue, tally.stopped, stopped_meaning))
@@ -271,7 +272,7 @@ pub fn Poster.legend(self, tally: Tally) -> Text {
 
 fn Poster.ending(self, outcome: desk.Outcome) -> Text {
   match outcome {
-    :settled(magnet, steps) => "{palette.hues[magnet].name} after {step_count(steps)}"
+    :settled(magnet, steps) => "{@palette.hues[magnet].name} after {step_count(steps)}"
     :stopped => "{palette.stopped_hue.name}, {stopped_meaning}"
     :unsettled => "{palette.unsettled_hue.name}, {@unsettled_meaning()}"
   }

@@ -2,6 +2,9 @@ import ./decoders { read_png }
 import ./desk { Point }
 import ./samples
 
+const colors = palette.usual.colors()
+const marked_colors = palette.usual.marked_colors()
+
 type Small = Int where 1 <= it <= 9
 
 test "each pixel is its own swing's color, however the work is cut up" (
@@ -17,7 +20,7 @@ test "each pixel is its own swing's color, however the work is cut up" (
   tally = Poster { toy, view: frame, method }.draw(bytes => file.extend(bytes), Int(batch_size) + 1)
 
   outcomes = List.filled_by(width * height, pixel => plain.swing(toy, frame.release_point(pixel)))
-  pixels = outcomes.map(outcome => palette.colors[palette.ink(outcome, 0.5)])
+  pixels = outcomes.map(outcome => colors[palette.ink(outcome, 0.5)])
   expect read_png(file) == decoders.Picture { width, height, pixels }
   expect tally.stopped == outcomes.count(outcome => outcome is :stopped)
   expect tally.unsettled == outcomes.count(outcome => outcome is :unsettled)
@@ -33,7 +36,7 @@ test "pixels keep their places across several jobs" {
   var file = List<u8>()
   _ = Poster { toy, view: frame, method: :side_by_side }.draw(bytes => file.extend(bytes))
   for pixel, color in read_png(file).pixels {
-    expect color == palette.colors[palette.ink(plain.swing(toy, frame.release_point(pixel)), 0.2)]
+    expect color == colors[palette.ink(plain.swing(toy, frame.release_point(pixel)), 0.2)]
   }
 }
 
@@ -118,9 +121,9 @@ test "the strip goes below the picture, and no path or disc reaches it" {
     0,
     edit below,
   )
-  var pixels = read_png(bare_file).pixels + below.map(ink => palette.marked_colors[ink])
+  var pixels = read_png(bare_file).pixels + below.map(ink => marked_colors[ink])
   for pixel, ink in over {
-    if ink != 0 { pixels[pixel] = palette.marked_colors[ink] }
+    if ink != 0 { pixels[pixel] = marked_colors[ink] }
   }
 
   expect over.last_items(512).has(palette.cream_ink)
