@@ -1,7 +1,9 @@
 // Reads the command line, and saves the poster.
 import cli
 import io
+import system
 import ./desk { Desk, Point }
+import ./palette { Hue, Palette }
 import ./png
 import ./poster { Poster, Tally }
 import ./strip
@@ -20,6 +22,7 @@ data Options {
   height: png.Side = 512,  // in pixels
   magnets: desk.MagnetCount?,  // how many magnets to put in a ring of radius 1 (3 by default)
   placed: List<Point>,  // put a magnet here, in place of the ring; give it once for each
+  colors: List<Hue>,  // the next magnet's color, such as 0072b2, starting with magnet 1
   friction: desk.Friction = 0.2,  // less of it makes a wilder poster, and needs more steps
   steps: u32 = 2000,  // how many steps a swing may take to settle
   center: Point = Point { x: 0.0, y: 0.0 },  // the point in the middle of the poster
@@ -42,15 +45,17 @@ data Options {
 Options is cli.Cli {
   out as "OUT",
   placed as "--magnet X,Y",
+  colors as "--color RRGGBB",
   center as "--center X,Y",
   traced as "--trace X,Y",
   title as "--title TEXT"
 }
 
 fn Options.poster(self) -> Poster {
-  claim (result.method is :one_at_a_time) == @plain
+  claim if succeeds { (result.method is :one_at_a_time) == @plain }
 
   magnets: desk.Magnets = if @placed.is_empty() { desk.ring(@magnets else 3) } else { @placed }
+  colors = Palette(@colors, magnets.size)
   toy = Desk(magnets, friction: @friction, max_steps: @steps)
   traced = List.filled_by(@traced.size, i => traces.follow(toy, traces.Label.all[i], @traced[i]))
   Poster {
@@ -60,12 +65,16 @@ fn Options.poster(self) -> Poster {
     traced,
     has_key: @key,
     title: @title else strip.usual_title,
+    palette: colors,
   }
 }
 
 fn main() -> u8 {
   options = cli.read<Options>("magnet-poster") catch e { return cli.report(e) }
-  plan = options.poster()
+  plan = options.poster() catch e {
+    return cli.report(cli.invalid("magnet-poster", system.unquoted_line("--color {e}")))
+  }
+
   var tally = Tally {}
   io.save_or_print(options.out.path(), write => { tally = plan.draw(write) }) catch e {
     return io.report(1, "magnet-poster: {e}")

@@ -152,6 +152,74 @@ test "the first trace is black, and the second is cream" with scenarios {
   })
 }
 
+test "chosen colors go to the magnets in order, and are named by their digits" with scenarios {
+  (options, legend) = each(
+    (
+      "--trace 0,1 --trace 1,1 --color 0072B2",
+      """
+        0072b2  32.50%  magnet at 0.00, 1.00
+        yellow  33.75%  magnet at 0.87, -0.50
+        teal    33.75%  magnet at -0.87, -0.50
+        gray     0.00%  stopped away from every magnet
+        white    0.00%  not settled after 2,000 steps
+        swing A: 0072b2 after 0 steps
+        swing B: yellow after 514 steps
+        """,
+    ),
+    (
+      "--magnet 2,0 --magnet -2,0 --magnet 0,2 --trace 0.5,-0.5 --trace 4,2.5"
+        + " --color 009e73 --color d55e00",
+      """
+        009e73   4.75%  magnet at 2.00, 0.00
+        d55e00   4.75%  magnet at -2.00, 0.00
+        teal    19.50%  magnet at 0.00, 2.00
+        gray    71.00%  stopped away from every magnet
+        white    0.00%  not settled after 2,000 steps
+        swing A: gray, stopped away from every magnet
+        swing B: d55e00 after 732 steps
+        """,
+    ),
+    (
+      "--magnets 8 --color e69f00 --color 56b4e9 --color 009e73 --color f0e442"
+        + " --color 0072b2 --color d55e00 --color cc79a7 --color 882255",
+      """
+        e69f00  11.75%  magnet at 0.00, 1.00
+        56b4e9  13.50%  magnet at 0.71, 0.71
+        009e73  11.50%  magnet at 1.00, 0.00
+        f0e442  13.50%  magnet at 0.71, -0.71
+        0072b2  11.50%  magnet at 0.00, -1.00
+        d55e00  13.50%  magnet at -0.71, -0.71
+        cc79a7  11.50%  magnet at -1.00, 0.00
+        882255  13.25%  magnet at -0.71, 0.71
+        gray     0.00%  stopped away from every magnet
+        white    0.00%  not settled after 2,000 steps
+        """,
+    ),
+    (
+      "--plain --steps 500 --color ff5c46",
+      """
+        ff5c46  18.50%  magnet at 0.00, 1.00
+        yellow  21.50%  magnet at 0.87, -0.50
+        teal    21.50%  magnet at -0.87, -0.50
+        gray     0.00%  stopped away from every magnet
+        white   38.50%  not settled after 500 steps
+        """,
+    ),
+  )
+  with_tool(() => {
+    expect run_command("out.png --width 20 --height 20 {options}")
+      == CommandResult { stderr: "{legend}\n" }
+  })
+}
+
+test "a chosen color is that of its magnet's shortest swings" with scenarios {
+  with_tool(() => {
+    _ = run_command("out.png --width 3 --height 4 --magnets 2 --steps 0 --color 0072b2")
+    pixels = saved_poster().pixels
+    expect pixels[3..8] == [white, [0, 114, 178], white, white, [255, 214, 92]]
+  })
+}
+
 fn expect_refused(options: Str, message: Str) {
   outcome = run_command("old.png {options}")
   expect outcome.exit_code == 2
@@ -217,6 +285,38 @@ test "a bad title is refused, and so is one without a key" with scenarios {
     expect_refused("--title Chaos", "--title needs --key")
     expect run_command("nowhere/out.png --key --title {"~".repeat(60)}").exit_code == 1
   })
+}
+
+test "a color that isn't six digits is refused, and so is one with no magnet" with scenarios {
+  with_tool(() => {
+    for color in ["", "0072b", "0072bg", "0072", "0072b2ff", "#0072b2", "0x72b2", "+072b2", "ééé"] {
+      expect_refused("--color={color}", "--color")
+    }
+
+    three = "--color 0072b2 --color e69f00 --color cc79a7"
+    expect_refused("--magnets 2 {three}", "--color cc79a7 has no magnet")
+    expect_refused("--magnet 1,1 {three}", "--color e69f00 has no magnet")
+    expect_refused("{three} --color 882255", "--color 882255 has no magnet")
+    expect_refused("--magnets 8 {"{three} ".repeat(3)}", "--color cc79a7 has no magnet")
+  })
+}
+
+test "a color that could be taken for something else is refused" with scenarios {
+  (colors, message) = each(
+    ("FFFFFF", "ffffff is, or fades to, the poster's own white"),
+    ("c8c8c8", "c8c8c8 is, or fades to, the poster's own gray"),
+    ("0072b2 --color cccccc", "cccccc is, or fades to, the poster's own gray"),
+    ("000000", "000000 is, or fades to, the poster's own black"),
+    ("fff8dc", "fff8dc is, or fades to, the poster's own cream"),
+    ("0072b2 --color 0072B2", "0072b2 shares a shade with magnet 2, which is 0072b2"),
+    (
+      "0072b2 --color e69f00 --color 0072b3",
+      "0072b2 shares a shade with magnet 3, which is 0072b3",
+    ),
+    ("2ed0be", "2ed0be shares a shade with magnet 3, which is teal"),
+    ("61503c", "61503c shares a shade with magnet 2, which is yellow"),  // It's the darkest yellow.
+  )
+  with_tool(() => expect_refused("--color {colors}", "--color {message}"))
 }
 
 test "a poster that can't be saved is reported before any work is done" with scenarios {

@@ -1,9 +1,23 @@
 // The poster's colors. An ink is a position in `colors`: 0 is for a swing that never settled, and
 // each magnet then has a run of shades, from bright for a short swing to dark for a long one. The
 // last is for a swing that stopped away from every magnet.
-import ./desk { Friction, MagnetIndex, Outcome }
+import codec
+import ./desk { Friction, MagnetCount, MagnetIndex, Outcome }
 
 pub data Hue { name: Text, rgb: [u8; 3] }
+
+pub Hue is Shown {
+  fn text(self) -> Text { @name }
+}
+
+pub Hue is FromText {
+  misfit = "has to be six hexadecimal digits, such as 0072b2"
+
+  fn read(text: Str) -> Hue? {
+    [red, green, blue] = try codec.from_hex(text) else return none
+    Hue { name: text.lower_ascii(), rgb: [red, green, blue] }
+  }
+}
 
 pub const unsettled_hue = Hue { name: "white", rgb: [255, 255, 255] }
 pub const stopped_hue = Hue { name: "gray", rgb: [200, 200, 200] }
@@ -32,10 +46,53 @@ pub const cream_ink = stopped_ink + 2
 const black_hue = Hue { name: "black", rgb: [0, 0, 0] }
 const cream_hue = Hue { name: "cream", rgb: [255, 248, 220] }
 
+// These mean something else on a poster, so no magnet may have them in any shade.
+const reserved_hues = [unsettled_hue, stopped_hue, black_hue, cream_hue]
+
 // A hue for each magnet.
 pub type Palette { pub readonly hues: List<Hue> } where hues.size <= desk.max_magnets
 
 pub const usual = Palette { hues: copy usual_hues[..] }
+
+// Why a chosen hue can't be used.
+pub type Refusal =
+  | no_magnet(chosen: Hue)
+  | reserved(chosen: Hue, other: Hue)
+  | taken(chosen: Hue, other: Hue, magnet: MagnetIndex)
+
+pub Refusal is Shown {
+  fn text(self) -> Text {
+    match self {
+      :no_magnet(chosen) => "{chosen} has no magnet"
+      :reserved(chosen, other) => "{chosen} is, or fades to, the poster's own {other}"
+      :taken(chosen, other, magnet) =>
+        "{chosen} shares a shade with magnet {magnet + 1}, which is {other}"
+    }
+  }
+}
+
+// The first magnets get the chosen hues, and the rest keep their usual ones.
+pub fn Palette.new(chosen: [Hue], magnets: MagnetCount) -> Palette {
+  if chosen.get(magnets) is some(extra) { fail Refusal.no_magnet(extra) }
+  hues = List.filled_by(magnets, magnet => chosen.get(magnet) else usual_hues[magnet])
+  for magnet, hue in chosen {
+    for other in reserved_hues {
+      if has_shade(hue, other.rgb) { fail Refusal.reserved(hue, other) }
+    }
+
+    for later in magnet + 1..magnets {
+      if share_a_shade(hue, hues[later]) { fail Refusal.taken(hue, hues[later], later) }
+    }
+  }
+
+  Palette { hues }
+}
+
+fn has_shade(hue: Hue, color: [u8; 3]) -> Bool { shades_of(hue).has(color) }
+
+fn share_a_shade(a: Hue, b: Hue) -> Bool { shades_of(a).any(color => has_shade(b, color)) }
+
+fn shades_of(hue: Hue) -> List<[u8; 3]> { List.filled_by(shades, shade => faded(hue, shade)) }
 
 // The inks of magnets that aren't there keep their usual colors, which no pixel has.
 pub fn Palette.colors(self) -> List<[u8; 3]> {

@@ -33,3 +33,28 @@ test "each ink is counted for its own magnet, and no other" {
     }
   }
 }
+
+fn hues_of(texts: [Str]) -> List<Hue> {
+  texts.map(text => Hue.read(text) else panic("it's a color"))
+}
+
+test "with no chosen colors, any number of magnets have the usual ones" {
+  expect Palette([], each(1..=desk.max_magnets)).colors() == colors
+}
+
+test "a usual color fades the same way when it's chosen" {
+  expect Palette(hues_of(["ff5c46"]), 3).colors() == colors
+  swapped = Palette(hues_of(["ffd65c", "ff5c46"]), 3).colors()
+  expect swapped == colors[..1] + colors[32..63] + colors[1..32] + colors[63..]
+}
+
+test "the usual color of a magnet that isn't there is free" {
+  blue = hues_of(["5888ff"])
+  expect Palette(blue, 3).hues.map(hue => hue.name) == ["5888ff", "yellow", "teal"]
+  expect Palette(blue, 4) fails :taken(_, _, 3)
+}
+
+test "a color that's only near another is allowed" {
+  chosen = hues_of(["fefefe", "000001", "c8c8c9", "fff8dd", "0072b2", "0072b6", "100c2c"])
+  expect Palette(chosen, 7).hues == chosen
+}
