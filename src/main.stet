@@ -53,6 +53,7 @@ Options is cli.Cli {
 
 fn Options.poster(self) -> Poster {
   claim if succeeds { (result.method is :one_at_a_time) == @plain }
+  claim if succeeds { result.palette.hues.first_items(@colors.size) == @colors }
 
   magnets: desk.Magnets = if @placed.is_empty() { desk.ring(@magnets else 3) } else { @placed }
   colors = Palette(@colors, magnets.size)

@@ -51,6 +51,7 @@ const reserved_hues = [unsettled_hue, stopped_hue, black_hue, cream_hue]
 
 // A hue for each magnet.
 pub type Palette { pub readonly hues: List<Hue> } where hues.size <= desk.max_magnets
+  claim are_distinct(@hues)
 
 pub const usual = Palette { hues: copy usual_hues[..] }
 
@@ -73,24 +74,50 @@ pub Refusal is Shown {
 
 // The first magnets get the chosen hues, and the rest keep their usual ones.
 pub fn Palette.new(chosen: [Hue], magnets: MagnetCount) -> Palette {
+  claim fails == (chosen.size > magnets or not are_distinct(wanted(chosen, magnets)))
+  claim if chosen.is_empty() { succeeds }
+  claim if succeeds { result.hues == wanted(chosen, magnets) }
+
   if chosen.get(magnets) is some(extra) { fail Refusal.no_magnet(extra) }
   hues = List.filled_by(magnets, magnet => chosen.get(magnet) else usual_hues[magnet])
-  for magnet, hue in chosen {
-    for other in reserved_hues {
-      if has_shade(hue, other.rgb) { fail Refusal.reserved(hue, other) }
-    }
+  prove hues == wanted(chosen, magnets)
+  for magnet in 0..chosen.size {
+    invariant every done in 0..magnet { is_distinct_from_later(hues, done) }
 
-    for later in magnet + 1..magnets {
-      if share_a_shade(hue, hues[later]) { fail Refusal.taken(hue, hues[later], later) }
-    }
+    refuse_if_it_clashes(hues, magnet)
   }
 
+  prove are_distinct(usual_hues)
+  prove every m in chosen.size..magnets { is_distinct_from_later(hues, m) }
   Palette { hues }
 }
 
-fn has_shade(hue: Hue, color: [u8; 3]) -> Bool { shades_of(hue).has(color) }
+// Earlier magnets have already been compared with this one.
+fn refuse_if_it_clashes(hues: [Hue], magnet: MagnetIndex) {
+  require magnet < hues.size <= desk.max_magnets
+  claim succeeds == is_distinct_from_later(hues, magnet)
 
-fn share_a_shade(a: Hue, b: Hue) -> Bool { shades_of(a).any(color => has_shade(b, color)) }
+  hue = hues[magnet]
+  if reserved_hues.first_where(other => has_shade(hue, other.rgb)) is some(other) {
+    fail Refusal.reserved(hue, other)
+  }
+
+  for later in magnet + 1..hues.size {
+    if share_a_shade(hue, hues[later]) { fail Refusal.taken(hue, hues[later], later) }
+  }
+}
+
+fn has_shade(hue: Hue, color: [u8; 3]) -> Bool {
+  claim result == fades_to(hue, color)
+
+  shades_of(hue).has(color)
+}
+
+fn share_a_shade(a: Hue, b: Hue) -> Bool {
+  claim result == overlap(a, b)
+
+  shades_of(a).any(color => has_shade(b, color))
+}
 
 fn shades_of(hue: Hue) -> List<[u8; 3]> { List.filled_by(shades, shade => faded(hue, shade)) }
 
@@ -105,6 +132,9 @@ pub fn Palette.colors(self) -> List<[u8; 3]> {
 pub fn Palette.marked_colors(self) -> List<[u8; 3]> { @colors() + [black_hue.rgb, cream_hue.rgb] }
 
 fn faded(hue: Hue, shade: Int) -> [u8; 3] {
+  require 0 <= shade < shades
+  claim result == shade_color(hue, shade)
+
   percent = deepest_fade_percent * shade / (shades - 1)
   var rgb = hue.rgb
   for i in 0..3 {
@@ -146,20 +176,79 @@ pub simd fn count_stopped(inks: [u8]) -> Int { inks.count(an_ink => an_ink == st
 // It has its own numbers, so that a slip in the code's shows.
 spec fn is_shade_of(an_ink: u8, magnet: Int) -> Bool { 31 * magnet < an_ink <= 31 * (magnet + 1) }
 
+spec fn wanted(chosen: [Hue], magnets: MagnetCount) -> [Hue] {
+  range_list(0, magnets).map(m => if m < chosen.size { chosen[m] } else { usual_hues[m] })
+}
+
+// No shade is white, gray, black or cream, and none belongs to two magnets.
+spec fn are_distinct(hues: [Hue]) -> Bool {
+  every m in 0..hues.size { is_distinct_from_later(hues, m) }
+}
+
+spec fn is_distinct_from_later(hues: [Hue], m: Int) -> Bool {
+  not fades_to(hues[m], [255, 255, 255])
+    and not fades_to(hues[m], [200, 200, 200])
+    and not fades_to(hues[m], [0, 0, 0])
+    and not fades_to(hues[m], [255, 248, 220])
+    and every later in m + 1..hues.size { not overlap(hues[m], hues[later]) }
+}
+
+spec fn overlap(a: Hue, b: Hue) -> Bool {
+  any shade in 0..31 { fades_to(b, shade_color(a, shade)) }
+}
+
+spec fn fades_to(hue: Hue, color: [u8; 3]) -> Bool {
+  any shade in 0..31 { shade_color(hue, shade) == color }
+}
+
+// The fade, with its own numbers.
+spec fn shade_color(hue: Hue, shade: Int) -> [u8; 3] {
+  [mixed(hue.rgb[0], 16, shade), mixed(hue.rgb[1], 12, shade), mixed(hue.rgb[2], 44, shade)]
+}
+
+spec fn mixed(from: u8, to: u8, shade: Int) -> u8 {
+  percent = 66 * shade / 30
+  u8.wrap((Int(from) * (100 - percent) + Int(to) * percent) / 100)
+}
+
 // Two swings look the same on a poster only if one magnet won both, or both ended the same way.
-pub proof fn color_tells_the_winner(a: Outcome, b: Outcome, friction: Friction) {
-  spec colors = usual.colors()
+pub proof fn color_tells_the_winner(palette: Palette, a: Outcome, b: Outcome, friction: Friction) {
+  require palette.covers(a), palette.covers(b)
+
+  spec colors = palette.colors()
   claim if colors[ink(a, friction)] == colors[ink(b, friction)] { winner(a) == winner(b) }
   claim colors[ink(:stopped, friction)] != colors[ink(:unsettled, friction)]
 }
 
 // Marks can't be taken for swings, and their inks change no swing's color.
-pub proof fn marks_have_their_own_colors(outcome: Outcome, friction: Friction) {
-  spec marked_colors = usual.marked_colors()
-  spec color = usual.colors()[ink(outcome, friction)]
+pub proof fn marks_have_their_own_colors(palette: Palette, outcome: Outcome, friction: Friction) {
+  require palette.covers(outcome)
+
+  spec marked_colors = palette.marked_colors()
+  spec color = palette.colors()[ink(outcome, friction)]
   claim marked_colors[black_ink] == [0, 0, 0] and marked_colors[cream_ink] == [255, 248, 220]
   claim color != [0, 0, 0] and color != [255, 248, 220]
   claim marked_colors[ink(outcome, friction)] == color
+}
+
+pub proof fn each_hue_fades_the_same_way(palette: Palette, magnet: MagnetIndex, shade: Int) {
+  require magnet < palette.hues.size, 0 <= shade < 31
+  claim palette.colors()[1 + 31 * magnet + shade] == shade_color(palette.hues[magnet], shade)
+}
+
+pub proof fn the_shortest_swing_has_its_hue(
+  palette: Palette,
+  magnet: MagnetIndex,
+  friction: Friction,
+) {
+  require magnet < palette.hues.size, friction.is_finite()
+  claim palette.colors()[ink(:settled(magnet, 0), friction)] == palette.hues[magnet].rgb
+
+  prove ink(:settled(magnet, 0), friction) == 1 + 31 * magnet
+}
+
+pub spec fn Palette.covers(self, outcome: Outcome) -> Bool {
+  if outcome is :settled(magnet, _) { magnet < @hues.size }
 }
 
 spec fn winner(outcome: Outcome) -> MagnetIndex? {

@@ -216,6 +216,11 @@ spec fn outcome_at(toy: Desk, view: View, pixel: Int) -> desk.Outcome {
   }
 }
 
+// The claims about colors in src/palette.stet require this, so they hold for every poster.
+pub proof fn every_swing_has_a_hue(poster: Poster, start: desk.Point) {
+  claim poster.palette.covers(plain.swing(poster.toy, start))
+}
+
 // Each report that's still to come is right, and each released pixel is right or has one to come.
 spec fn is_painting(
   swings: Pipeline,
