@@ -1,0 +1,106 @@
+#!/usr/bin/env python3
+# Runs the built program, $PROGRAM, with --color, against a model of the fade and of what's refused.
+import itertools
+import os
+import random
+import subprocess
+import sys
+
+sys.dont_write_bytecode = True
+from marked import BLACK, CREAM, poster_and_legend
+from poster import GRAY, WHITE, run
+
+USUAL = {
+    "red": "ff5c46",
+    "yellow": "ffd65c",
+    "teal": "2ed0be",
+    "blue": "5888ff",
+    "pink": "fa7acc",
+    "green": "96de48",
+    "purple": "a660f6",
+    "orange": "ff9824",
+}
+RESERVED = [WHITE, GRAY, BLACK, CREAM]
+PAINTED = ["0072b2", "e69f00", "cc79a7"]
+
+
+def shades(digits):
+    fades = [66 * shade // 30 for shade in range(31)]
+    parts = list(zip(bytes.fromhex(digits), (16, 12, 44)))
+    return [tuple((part * (100 - fade) + shadow * fade) // 100 for part, shadow in parts) for fade in fades]
+
+
+def flags(chosen):
+    return [f"--color={digits}" for digits in chosen]
+
+
+def check_recolored(options, chosen):
+    """The poster and legend are the usual ones, with each shade and name swapped for the chosen one."""
+    usual, expected_legend = poster_and_legend(*options.split())
+    swapped = {}
+    for (name, old), new in zip(USUAL.items(), chosen):
+        swapped |= zip(shades(old), shades(new))
+        expected_legend = expected_legend.replace(f"{name:6} ", f"{new} ").replace(f": {name} ", f": {new} ")
+    rows, legend = poster_and_legend(*options.split(), *flags(chosen))
+    assert legend == expected_legend, options
+    assert rows == [[swapped.get(color, color) for color in row] for row in usual], options
+    return rows, legend
+
+
+def test_a_poster_that_matches_the_toy():
+    rows, legend = check_recolored("--key --trace 1,1 --trace 1.01,1", PAINTED)
+    assert legend.splitlines() == [
+        "0072b2  34.16%  magnet at 0.00, 1.00",
+        "e69f00  32.92%  magnet at 0.87, -0.50",
+        "cc79a7  32.92%  magnet at -0.87, -0.50",
+        "gray     0.00%  stopped away from every magnet",
+        "white    0.00%  not settled after 2,000 steps",
+        "swing A: e69f00 after 514 steps",
+        "swing B: cc79a7 after 489 steps",
+    ]
+    swatches = [color for color in dict.fromkeys(itertools.chain(*rows[512:])) if color not in RESERVED]
+    assert swatches == [(0, 114, 178), (230, 159, 0), (204, 121, 167)]
+
+
+def test_only_colors_and_names_change():
+    size = "--width 64 --height 48"
+    check_recolored(f"{size} --steps 500", PAINTED[:1])
+    check_recolored(f"{size} --magnet 2,0 --magnet -2,0 --magnet 0,2 --trace 4,2.5", ["ffd65c", "ff5c46"])
+    check_recolored(f"{size} --magnets 8", PAINTED + ["56b4e9", "009e73", "f0e442", "d55e00", "000001"])
+
+
+def test_the_usual_red_makes_the_usual_file():
+    assert run("-", "--color", "ff5c46") == run("-")
+    assert run("-", "--key", "--color", "FF5C46") == run("-", "--key")
+
+
+def test_plain_makes_the_same_file():
+    options = ["-", "--width", "64", "--height", "48", "--trace", "1,1", *flags(PAINTED)]
+    assert run(*options) == run(*options, "--plain")
+
+
+def test_colors_are_refused_just_when_they_clash():
+    rng, outcomes = random.Random(1), []
+    for _ in range(300):
+        count, chosen = rng.randint(1, 8), []
+        for _ in range(rng.randint(1, min(count, 3))):
+            # Colors that are picked at random hardly ever clash, so these are near ones that would.
+            near = rng.choice(RESERVED + [rng.choice(shades(digits)) for digits in [*USUAL.values(), *chosen]])
+            chosen.append(bytes(min(max(part + rng.randint(-1, 1), 0), 255) for part in near).hex())
+        hues = chosen + list(USUAL.values())[len(chosen) : count]
+        colors = RESERVED + [color for digits in hues for color in set(shades(digits))]
+        clashes = len(set(colors)) < len(colors)
+        command = [os.environ["PROGRAM"], "-", "--width=1", "--height=1", f"--magnets={count}", *flags(chosen)]
+        done = subprocess.run(command, capture_output=True)
+        assert done.returncode == (2 if clashes else 0), command
+        assert (done.stdout == b"") == (b"--color" in done.stderr) == clashes, command
+        outcomes.append(clashes)
+    assert 50 < sum(outcomes) < 250, sum(outcomes)
+
+
+if __name__ == "__main__":
+    test_a_poster_that_matches_the_toy()
+    test_only_colors_and_names_change()
+    test_the_usual_red_makes_the_usual_file()
+    test_plain_makes_the_same_file()
+    test_colors_are_refused_just_when_they_clash()
