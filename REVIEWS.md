@@ -37,3 +37,42 @@ These follow README.md and NOTES.md, but could hurt a user. The worst is first.
    it took 0.7 s, and made the same file. That fits rule 3, but raising the steps is the cure for 2.
 5. **An almost flat bottom leaves the whole poster white,** as README.md says. Its desk with x = 0.2946
    is still all white after 100,000 steps. Few users would place magnets so finely.
+
+## 2027-01-07, at cd60755
+**No bug found.** This looked where the review above didn't. Its five gaps still stand.
+
+### Tried
+- A search for missed hollows on a million desks with round coordinates, in a copy of src/hollows.stet's
+  method, against walking downhill. None of 2.1 million was missed. 112 were in README.md's doubtful
+  band at 0.1 from a magnet, some with only two magnets.
+- Half a million of the liveliest bobs that may win, with no friction, in a separate model of the ring
+  of 8 and of crowded desks. None left its hollow in 20,000 steps.
+- 400 posters of awkward shapes, with and without AVX-512, on 1 to 4 cores. The bytes were the same,
+  and libpng and Go read every file.
+- 500 traces, redrawn by a separate model at zooms up to 100,000. Each covered the right pixels, and had
+  the ending and shade of the pixel that it started from.
+- The command line's grammar: `=` and `--`, titles that look like options, decimal commas and odd file
+  names. Also 429 strips with long titles and numbers, at sizes near the smallest. None panicked.
+- Closed, full, slow and non-blocking streams, a suspended run, a hard link, and the output's folder
+  moved or removed during a run. Each gave the whole poster, or exited with 1.
+
+### For the owner to decide
+The worst is first.
+
+1. **With heavy friction, most of a poster is far from its swatches.** The darkest shade covers 32% of
+   the usual poster at `--friction 1`, 73% at 2 and 87% at 3. With
+   `--key --friction 3 --color ffd700 --color ff8c00 --color 8b4513`, magnet 2's area is mostly brown,
+   and looks like magnet 3's swatch. That's the fade that was asked for, but such a poster won't match
+   the toy. Should the fade be slower there?
+2. **Too deep a zoom gives wrong shares with no warning.** `--magnets 4 --center 2,2` is split evenly by
+   a line of symmetry, yet at `--zoom 1e8` it's 100% blue, since every pixel has one release point. At
+   1e6 its 512 rows are of only 39 kinds. NOTES.md gives the limit, but README.md, `--help` and the
+   legend don't.
+3. **Gap 4 above also hits the usual desk, if the width is odd.** At 511 by 511, seven bobs stop on the
+   line of symmetry and take all their steps. `--steps 100000000` took 6 s, and `--steps 4294967295`
+   took 4 minutes, for the same shares as a million steps give in 0.2 s. At 512 by 512 both took 0.2 s.
+4. **Friction never acts like more than 25.** A step treats it as `friction / (1 + 0.04 friction)`, which
+   README.md doesn't say. `--friction 1000 --trace 2,1` is "yellow after 1,279 steps", though by
+   README.md's equation the bob moves only 0.1 in 2,000 steps. At the default it's off by under 1%.
+5. **A width of over 1,000,000 doesn't open in libpng,** at its usual limits, though rule 5 says any
+   viewer. The file is valid, and Go reads it. Few users would ask for one.
