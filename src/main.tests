@@ -109,6 +109,26 @@ test "bobs that have stopped away from every magnet are gray" with scenarios {
   })
 }
 
+test "bobs that stop 0.1 from two magnets are gray, and any nearer are won" with scenarios {
+  gray = "gray   100.00%  stopped away from every magnet\nwhite    0.00%  not settled after"
+  pair = "--magnet 0.1,0 --magnet -0.1,0"
+  (options, lines) = each(
+    (
+      "--width 50 --height 50 {pair} --trace 1,1",
+      "{gray} 2,000 steps\nswing A: gray, stopped away from every magnet",
+    ),
+    (
+      "--width 20 --height 20 {pair} --magnet 0.3,0 --magnet -0.3,0 --steps 20000 --plain",
+      "{gray} 20,000 steps",
+    ),
+    ("--width 20 --height 20 --magnet 0.099,0 --magnet -0.099,0", "red    100.00%"),
+  )
+  with_tool(() => {
+    outcome = run_command("out.png {options}")
+    expect outcome.exit_code == 0 and outcome.stderr.contains(lines)
+  })
+}
+
 test "each trace's ending follows the legend, whose shares stay the same" with scenarios {
   (options, traced, endings) = each(
     ("", "--trace 1,1 --trace 1.01,1", "A: yellow after 514 steps\nswing B: teal after 489 steps"),
