@@ -21,12 +21,12 @@ pub spec fn is_outcome(toy: Desk, start: Point, outcome: Outcome) -> Bool {
   }
 }
 
-// The bob is close to no magnet, and its speed and acceleration are below 0.02. Over one step, that
-// acceleration is a kick of 0.0008.
+// The bob is within 0.09 of no magnet, and its speed and acceleration are below 0.02. Over one
+// step, that acceleration is a kick of 0.0008.
 pub spec fn has_stopped_away(bob: Bob, magnets: [Point]) -> Bool {
   pull = pull_of(bob.x, bob.y, magnets, magnets.size)
   (kick_x, kick_y) = (bob.x.mul_add(-0.02, pull.x), bob.y.mul_add(-0.02, pull.y))
-  not is_close_to_any(bob.x, bob.y, magnets, magnets.size)
+  not (any magnet in magnets { gap_squared(bob.x, bob.y, magnet) < 0.0081 })
     and bob.vx.mul_add(bob.vx, bob.vy * bob.vy) < 0.0004
     and kick_x.mul_add(kick_x, kick_y * kick_y) < 0.00000064
 }

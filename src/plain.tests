@@ -109,6 +109,32 @@ test "on any desk, a magnet wins just the swings that end over it, and none stay
   }
 }
 
+type Nudge = Int where -20 <= it <= 20
+
+// Random desks hardly ever have a bottom that's just where a magnet's reach ends, or gray's begins.
+test "bobs that come to rest in one hollow all end alike, and never unsettled" (
+  degrees: u8,
+  nudge: Nudge,
+  seed: u32,
+) {
+  var rng = random.new(seed)
+  angle = F32(degrees).to_radians()
+  (x, y) = (angle.cos(), angle.sin())
+
+  // Where the magnets are along a line, and about where their hollow is. Gravity draws a lone
+  // magnet's bottom 0.1 away from it at 3.56.
+  (half_gap, far) = (each(0.09, 0.095, 0.1) + 1e-6 * F32(nudge), 3.56 + 1e-4 * F32(nudge))
+  places: List<F32> = each([half_gap, -half_gap], [half_gap, -half_gap, 0.3, -0.3], [far])
+  bottom: F32 = if places.size == 1 { far - 0.1 } else { 0.0 }
+  toy = Desk(places.map(place => at(place * x, place * y)), friction: 1.0, max_steps: 1000)
+  endings = scattered(edit rng, 4, 0.05).map(off => {
+    outcome = swing(toy, at(bottom * x + off.x, bottom * y + off.y))
+    if outcome is :settled(magnet, _) { Outcome.settled(magnet, 0) } else { outcome }
+  })
+
+  expect endings[0] != :unsettled and endings.all(ending => ending == endings[0])
+}
+
 // The README's equation of motion, in F64 and with steps that are 200 times as short.
 fn exact_position(magnets: [Point], start: Point, seconds: F64) -> (F64, F64) {
   var x = F64(start.x), y = F64(start.y), vx = 0.0, vy = 0.0, time = 0.0
