@@ -24,7 +24,6 @@
 8. A trace is the very swing that the poster follows: from a pixel's release point, it has that pixel's
    ending and steps.
 9. Choosing colors changes no swing's ending or steps, and no share.
-10. Without `--color`, the file, legend and speed are as they were before that option.
 
 ## Other rules
 - A swing is looked at before its first step and after each one, the last included. So a pendulum

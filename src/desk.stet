@@ -21,6 +21,10 @@ pub const close_squared: F32 = 0.01
 pub const stopped_speed_squared: F32 = 4e-4
 pub const stopped_kick_squared: F32 = 6.4e-7
 
+// It's away from a magnet from 0.09 on. That overlaps being close, so that a bob that stops just at
+// the limit of close, where no magnet is sure of it, still counts as stopped.
+pub const away_squared: F32 = 0.0081
+
 pub const max_magnets = 8  // The palette has this many hues.
 
 pub type MagnetIndex = Int where 0 <= it < max_magnets

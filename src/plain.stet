@@ -70,7 +70,7 @@ pub inline fn Bob.cut_off(self, magnets: Magnets) -> Outcome {
   claim result == if model.has_stopped_away(self, magnets) { :stopped } else { :unsettled }
 
   if not (@speed_squared() < desk.stopped_speed_squared) { return :unsettled }
-  if magnets.any(magnet => @is_close_to(magnet)) { return :unsettled }
+  if magnets.any(magnet => @distance_squared(magnet) < desk.away_squared) { return :unsettled }
   pull = @pull(magnets)
   (kick_x, kick_y) = (@x.mul_add(desk.gravity_kick, pull.x), @y.mul_add(desk.gravity_kick, pull.y))
   is_balanced = kick_x.mul_add(kick_x, kick_y * kick_y) < desk.stopped_kick_squared

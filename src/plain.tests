@@ -27,14 +27,15 @@ test "a bob that stops between two magnets has no winner" {
   expect swing(toy, at(0.0, 2.0)) == :stopped
 }
 
-test "to have stopped takes no speed, no acceleration and no magnet close by" {
+test "to have stopped takes no speed, no acceleration and no magnet within 0.09" {
   apart: Magnets = [at(-9.0, 0.0), at(9.0, 0.0)]
   expect Bob { x: 0.0, y: 0.039, vx: 0.019 }.cut_off(apart) == :stopped
   expect Bob { x: 0.0, y: 0.041, vx: 0.019 }.cut_off(apart) == :unsettled
   expect Bob { x: 0.03, y: 0.03 }.cut_off(apart) == :unsettled
   expect Bob { x: 0.0, y: 0.0, vx: 0.015, vy: -0.015 }.cut_off(apart) == :unsettled
   expect Bob { x: 0.0, y: 0.0 }.cut_off([at(-0.101, 0.0), at(0.101, 0.0)]) == :stopped
-  expect Bob { x: 0.0, y: 0.0 }.cut_off([at(-0.099, 0.0), at(0.099, 0.0)]) == :unsettled
+  expect Bob { x: 0.0, y: 0.0 }.cut_off([at(-0.0901, 0.0), at(0.0901, 0.0)]) == :stopped
+  expect Bob { x: 0.0, y: 0.0 }.cut_off([at(-0.0899, 0.0), at(0.0899, 0.0)]) == :unsettled
 }
 
 test "a bob that lingers on a ridge looks stopped, but more steps give it a winner" {
