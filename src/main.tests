@@ -265,6 +265,28 @@ test "a number that's out of range is refused" with scenarios {
   })
 }
 
+test "a zoom is refused once it's too deep for the size and center" with scenarios {
+  with_tool(() => {
+    for zoom in ["50000", "1e6", "1e8"] {
+      expect_refused(
+        "--magnets 4 --center 2,2 --zoom {zoom}",
+        "--zoom is too deep for this size and center",
+      )
+    }
+
+    small = "out.png --width 20 --height 20"
+    expect run_command("{small} --zoom 1e8").exit_code == 0
+    outcome = run_command("{small} --magnets 4 --center 2,2 --zoom 1250000")
+    shares = """
+      red     48.75%  magnet at 0.00, 1.00
+      yellow  47.00%  magnet at 1.00, 0.00
+      teal     2.75%  magnet at 0.00, -1.00
+      blue     1.50%  magnet at -1.00, 0.00
+      """
+    expect outcome.exit_code == 0 and outcome.stderr.starts_with(shares)
+  })
+}
+
 test "magnets that make no sense are refused" with scenarios {
   with_tool(() => {
     for point in ["1", "1,", "1,2,3", "a,b", "nan,0", "0,1e39"] {
