@@ -287,6 +287,40 @@ test "a zoom is refused once it's too deep for the size and center" with scenari
   })
 }
 
+type Few = Int where 1 <= it <= 6
+type Eighths = Int where 1 <= it <= 20
+
+// Floats are twice as far apart on one side of 2 as on the other, and the last has none beyond it.
+const centers: [F32; 6] = [0.0, 1e-40, 0.3, 2.0, -2.0, 3.4028235e38]
+
+test "a poster is refused just when two pixels would have one release point" (
+  width: Few,
+  height: Few,
+  x: Few,
+  y: Few,
+  eighths: Eighths,
+) with scenarios {
+  center = Point { x: centers[x - 1], y: centers[y - 1] }
+
+  // Pixels are about as far apart as the floats near one coordinate, or so far that many overflow.
+  gap = max(each(F64(center.x), F64(center.y), 1e46).abs() / 2.0.powi(23), 2.0.powi(-149))
+  zoom = 6.0 / F64(min(width, height)) / (gap * F64(eighths) / 8.0)
+  frame = View { width, height, center, zoom }
+  points = List.filled_by(width * height, pixel => frame.release_point(pixel))
+  finite = points.filter(point => point.x.is_finite() and point.y.is_finite())
+  options = "--width {width} --height {height} --center {center} --zoom {zoom} --steps 0"
+  with_tool(() => {
+    if finite.any(point => finite.count(other => other == point) > 1) {
+      expect_refused(options, "--zoom")
+    } else {
+      expect run_command("out.png {options}").exit_code == 0
+      for pixel, color in saved_poster().pixels {
+        expect finite.has(points[pixel]) or color == white
+      }
+    }
+  })
+}
+
 test "magnets that make no sense are refused" with scenarios {
   with_tool(() => {
     for point in ["1", "1,", "1,2,3", "a,b", "nan,0", "0,1e39"] {

@@ -45,6 +45,7 @@ pub data Tally {
 // Passes the PNG to `write` in pieces.
 pub fn Poster.draw<E>(self, write: fn([u8]) fails E, batch_size: Size = usual_batch_size) -> Tally {
   require batch_size > 0
+  proved require @view.has_distinct_points()
 
   drawn = overlay.of(@view, @traced, if @has_key { @toy.magnets[..] } else { [] })
   colors = if @has_key or @traced.size > 0 { @palette.marked_colors() } else { @palette.colors() }

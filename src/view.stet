@@ -28,6 +28,16 @@ pub fn View.release_point(self, pixel: Int) -> Point {
   }
 }
 
+// No two pixels have the same release point, unless it has overflowed.
+pub spec fn View.has_distinct_points(self) -> Bool {
+  every pixel in 0..@pixel_count() {
+    point = @release_point(pixel)
+    if point.x.is_finite() and point.y.is_finite() {
+      every earlier in 0..pixel { @release_point(earlier) != point }
+    }
+  }
+}
+
 // Gives the release points of one pixel after another, with less arithmetic for each.
 pub type Scan { view: View, half_pixel: F64, right: Int, up: Int, y: F32 }
 
