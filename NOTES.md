@@ -24,6 +24,8 @@
 8. A trace is the very swing that the poster follows: from a pixel's release point, it has that pixel's
    ending and steps.
 9. Choosing colors changes no swing's ending or steps, and no share.
+10. Every poster that's saved has a release point of its own for each pixel, unless its coordinates
+    overflow. No zoom above 0 is refused for any other reason.
 
 ## Other rules
 - A swing is looked at before its first step and after each one, the last included. So a pendulum
@@ -31,8 +33,8 @@
 - With no friction, a bob that's slow, close and trapped still wins, though it never stops.
 - Magnets may be put anywhere. One that's near another, or far from the middle, may win nothing.
 - A swing whose numbers overflow is white, and isn't an error.
-- Release points are 32-bit floats, so at a deep zoom neighboring pixels can share one. That starts at
-  about 50,000 for 512 pixels, and 7,000 for 3,508, and sooner if the center is over 4 from the middle.
+- A center that's very far out, such as 1e6,0, can be too deep even at zoom 1. For that refusal, 0 and
+  -0 are the same coordinate.
 - A path has overflowed once the bob's place isn't a finite number. Until then it's drawn, from however
   far away, so `--trace 3e38,3e38` makes a line across the picture.
 - The strip lists gray or white if even one pixel's swing has it, though its share may read 0.00%. A

@@ -40,7 +40,9 @@ data Options {
     "--key needs a width and a height of at least 512",
     not key or png.Side.of(height + strip.height_for(width, height)) is not none,
     "--key would make the file too tall for a PNG",
-    key or title is none, "--title needs --key"
+    key or title is none, "--title needs --key",
+    not View { width, height, center, zoom }.is_too_deep(),
+    "--zoom is too deep for this size and center"
 
 Options is cli.Cli {
   out as "OUT",
@@ -52,6 +54,7 @@ Options is cli.Cli {
 }
 
 fn Options.poster(self) -> Poster {
+  claim if succeeds { result.view.has_distinct_points() }
   claim if succeeds { (result.method is :one_at_a_time) == @plain }
   claim if succeeds { result.palette.hues.first_items(@colors.size) == @colors }
 

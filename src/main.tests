@@ -345,7 +345,7 @@ test "a key is refused if there's no room for it" with scenarios {
     expect_refused("--key --height 511", "--key needs a width and a height of at least 512")
     expect_refused("--key --width 511", "--key needs a width and a height of at least 512")
     expect_refused("--key --height 2147483478", "--key would make the file too tall for a PNG")
-    expect run_command("nowhere/out.png --key --height 2147483477").exit_code == 1
+    expect_refused("--key --height 2147483477", "--zoom is too deep")  // The key itself fits.
   })
 }
 

@@ -21,10 +21,50 @@ pub fn View.release_point(self, pixel: Int) -> Point {
   // Counting in half pixels from the center keeps opposite pixels exactly opposite.
   right = 2 * (pixel % @width) + 1 - @width
   up = @height - 1 - 2 * (pixel / @width)
+  Point { x: @shifted(@center.x, right), y: @shifted(@center.y, up) }
+}
+
+fn View.shifted(self, center: F32, half_pixels: Int) -> F32 {
   half_pixel = half_span / F64(min(@width, @height))
-  Point {
-    x: F32(F64(@center.x) + F64(right) * half_pixel / @zoom),
-    y: F32(F64(@center.y) + F64(up) * half_pixel / @zoom),
+  F32(F64(center) + F64(half_pixels) * half_pixel / @zoom)
+}
+
+// Whether neighboring pixels are so close that their release points round to the same floats.
+pub fn View.is_too_deep(self) -> Bool {
+  claim result or @has_distinct_points()
+
+  not (@keeps_rising(@center.x, @width) and @keeps_rising(@center.y, @height))
+}
+
+// Whether each pixel along a side is beyond the one before, leaving out those that overflow.
+fn View.keeps_rising(self, center: F32, side: Side) -> Bool {
+  claim if result { @rises_until(center, side, side) }
+
+  var before = -F32.infinity()
+  for i in 0..side {
+    invariant @rises_until(center, side, i) and not before.is_nan()
+    invariant every j in 0..i {
+      if @along(center, side, j).is_finite() { @along(center, side, j) <= before }
+    }
+
+    here = @along(center, side, i)
+    if not here.is_finite() { continue }
+    if here <= before { return false }
+    before = here
+  }
+
+  true
+}
+
+// The coordinate of the pixel that's this many from a side's left or bottom end.
+fn View.along(self, center: F32, side: Side, i: Int) -> F32 { @shifted(center, 2 * i + 1 - side) }
+
+spec fn View.rises_until(self, center: F32, side: Side, end: Int) -> Bool {
+  every i in 0..min(end, side) {
+    every j in 0..i {
+      (a, b) = (@along(center, side, j), @along(center, side, i))
+      if a.is_finite() and b.is_finite() { a < b }
+    }
   }
 }
 
