@@ -69,6 +69,28 @@ def test_only_colors_and_names_change():
     check_recolored(f"{size} --magnets 8", PAINTED + ["56b4e9", "009e73", "f0e442", "d55e00", "000001"])
 
 
+def test_swing_a_is_edged_with_cream_over_a_black_magnet():
+    options = ["--key", "--trace", "0.3,2", "--trace", "1,1"]
+    usual, _ = poster_and_legend(*options)
+    rows, legend = poster_and_legend(*options, "--color", "000001")
+    assert legend.splitlines() == [
+        "000001  34.16%  magnet at 0.00, 1.00",
+        "yellow  32.92%  magnet at 0.87, -0.50",
+        "teal    32.92%  magnet at -0.87, -0.50",
+        "gray     0.00%  stopped away from every magnet",
+        "white    0.00%  not settled after 2,000 steps",
+        "swing A: yellow after 394 steps",
+        "swing B: yellow after 514 steps",
+    ]
+
+    # Cream is all that's new. It covers only swings' colors, and doesn't reach the strip.
+    swapped = dict(zip(shades(USUAL["red"]), shades("000001")))
+    unedged = [[swapped.get(color, color) for color in row] for row in usual]
+    edge = [(old, new) for pair in zip(unedged, rows) for old, new in zip(*pair) if old != new]
+    assert len(edge) > 1000 and all(old != BLACK and new == CREAM for old, new in edge), len(edge)
+    assert rows[512:] == unedged[512:]
+
+
 def test_the_usual_red_makes_the_usual_file():
     assert run("-", "--color", "ff5c46") == run("-")
     assert run("-", "--key", "--color", "FF5C46") == run("-", "--key")
@@ -101,6 +123,7 @@ def test_colors_are_refused_just_when_they_clash():
 if __name__ == "__main__":
     test_a_poster_that_matches_the_toy()
     test_only_colors_and_names_change()
+    test_swing_a_is_edged_with_cream_over_a_black_magnet()
     test_the_usual_red_makes_the_usual_file()
     test_plain_makes_the_same_file()
     test_colors_are_refused_just_when_they_clash()
