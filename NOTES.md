@@ -45,4 +45,6 @@
 - A title of only spaces is allowed, and leaves its line blank.
 - Whether a `--color` can be used depends only on the desk's magnets and their colors. All 31 shades
   count, even if no swing is long enough for some, and black and cream are refused even with no marks.
+- A dark magnet edges swing A even if it wins nothing or is out of the picture. Dark shades of a
+  brighter color don't.
 - Only an exact match is a clash. Colors that merely look alike, such as `fefefe` and white, are allowed.

@@ -20,11 +20,16 @@ const min_edge_width = 1.0
 const min_ring_radius = 3.5
 
 // Each mark lies over those before it.
-pub fn of(view: View, traced: [Trace], magnets: [Point] = []) -> List<Mark> {
+pub fn of(
+  view: View,
+  traced: [Trace],
+  magnets: [Point] = [],
+  is_on_dark: Bool = false,
+) -> List<Mark> {
   claim is_black_and_cream(result)
   claim if traced.is_empty() and magnets.is_empty() { result.is_empty() }
 
-  var drawn = traced.map(swing => path_of(swing, view))
+  var drawn = traced.map(swing => path_of(swing, view, is_on_dark))
   scale = scale_of(view)
   for index, magnet in reverse magnets {
     center = view.place_of(magnet, 2.0 * disc_radius * scale) else continue
@@ -58,8 +63,8 @@ fn nearest(pixels: F64) -> Int {
   pixels.round().to_int() else panic("a disc is near the picture")
 }
 
-fn path_of(swing: Trace, view: View) -> Mark {
-  Mark { shape: route(swing, view), coats: coats_of(swing.label, scale_of(view)) }
+fn path_of(swing: Trace, view: View, is_on_dark: Bool = false) -> Mark {
+  Mark { shape: route(swing, view), coats: coats_of(swing.label, scale_of(view), is_on_dark) }
 }
 
 // A ring at the start, and a line for each step.
@@ -77,15 +82,16 @@ fn route(swing: Trace, view: View) -> Shape {
   shape
 }
 
-pub fn coats_of(label: Label, scale: F64) -> List<Coat> {
+pub fn coats_of(label: Label, scale: F64, is_on_dark: Bool) -> List<Coat> {
   radius = max(line_radius * scale, min_line_radius)
   match label {
+    :a if is_on_dark => edged(black_ink, radius, scale, edge_ink: cream_ink)
     :a => [Coat { ink: black_ink, radius }]
     :b => edged(cream_ink, radius, scale)
   }
 }
 
-pub fn edged(ink: u8, radius: F64, scale: F64) -> List<Coat> {
+pub fn edged(ink: u8, radius: F64, scale: F64, edge_ink: u8 = black_ink) -> List<Coat> {
   edge = max(edge_width * scale, min_edge_width)
-  [Coat { ink: black_ink, radius: radius + edge }, Coat { ink, radius }]
+  [Coat { ink: edge_ink, radius: radius + edge }, Coat { ink, radius }]
 }

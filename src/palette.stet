@@ -19,6 +19,9 @@ pub Hue is FromText {
   }
 }
 
+// Black is hard to see on a dark hue. The weights are roughly how bright each part looks.
+pub fn Hue.is_dark(self) -> Bool { 3 * Int(@rgb[0]) + 6 * Int(@rgb[1]) + Int(@rgb[2]) < 700 }
+
 pub const unsettled_hue = Hue { name: "white", rgb: [255, 255, 255] }
 pub const stopped_hue = Hue { name: "gray", rgb: [200, 200, 200] }
 

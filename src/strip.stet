@@ -105,7 +105,7 @@ fn Entry.marks_at(self, left: Int, top: Int, font: Font, scale: F64) -> List<Mar
   to = Place { ..from, x: F64(left + font.width_of(sample_width - 1)) }
   coats = match sample {
     :swatch(ink) => overlay.edged(ink, 0.85 * half_height, scale)
-    :line(label) => overlay.coats_of(label, scale)
+    :line(label) => overlay.coats_of(label, scale, is_on_dark: false)
   }
 
   [Mark { shape: Shape.line(from, to), coats }, words]
