@@ -349,6 +349,14 @@ test "a key is refused if there's no room for it" with scenarios {
   })
 }
 
+test "a poster that's too long for the usual PNG reader is refused" with scenarios {
+  with_tool(() => {
+    expect_refused("--width 1000001 --height 1 --steps 0", "--width")
+    expect_refused("--width 1 --height 1000001 --steps 0", "--height")
+    expect_refused("--key --width 512 --height 999900 --steps 0", "--key")
+  })
+}
+
 test "a bad title is refused, and so is one without a key" with scenarios {
   with_tool(() => {
     for title in ["", "x".repeat(61), "café", "a\u{1f}b", "a\u{7f}"] {
