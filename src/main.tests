@@ -357,6 +357,28 @@ test "a poster that's too long for the usual PNG reader is refused" with scenari
   })
 }
 
+type Nudge = Int where -2 <= it <= 2
+
+// A missing folder stops the run with 1, once its options have been accepted.
+test "a size is accepted just when neither side of the file is over 1,000,000" (
+  shorter: u16,
+  nudge: Nudge,
+  has_key: Bool,
+) with scenarios {
+  side = 512 + Int(shorter)
+  (width, height) = each(
+    (1_000_000 + nudge, side),
+    (side, 1_000_000 + nudge),
+    (side, 1_000_000 - side / 3 + nudge),
+    (1_000_000, 750_000 + nudge),
+  )
+  (key, strip_height) = if has_key { ("--key", min(width, height) / 3) } else { ("", 0) }
+  with_tool(() => {
+    outcome = run_command("nowhere/out.png --width {width} --height {height} {key}")
+    expect outcome.exit_code == if max(width, height + strip_height) <= 1_000_000 { 1 } else { 2 }
+  })
+}
+
 test "a bad title is refused, and so is one without a key" with scenarios {
   with_tool(() => {
     for title in ["", "x".repeat(61), "café", "a\u{1f}b", "a\u{7f}"] {

@@ -40,6 +40,9 @@ fn overwrite(edit list: List<u8>, bytes: [u8]) {
 pub fn start(width: Side, height: Side, colors: [[u8; 3]], edit out: List<u8>) -> Writer {
   require 1 <= colors.size <= 256
 
+  // libpng, which most viewers use, calls a longer side invalid.
+  claim width <= 1_000_000 and height <= 1_000_000
+
   out.extend([0x89, 'P', 'N', 'G', '\r', '\n', 0x1a, '\n'])
   var header = List<u8>()
   header.put_be32(u32(width))
