@@ -17,7 +17,8 @@
    magnet.
 4. Gray and white are never a magnet's color, and no two magnets share a color. That covers every
    shade, of usual and chosen colors alike.
-5. The poster opens in any viewer, with each pixel where its release point is.
+5. The poster is a valid PNG, with each pixel where its release point is. Neither side of the file,
+   strip included, is over 1,000,000, which is the most that the usual PNG reader opens.
 6. A run that fails doesn't spoil the poster that I already had.
 7. Each pixel of the picture is black, cream, or exactly what it is without `--key` and `--trace`. No
    swing's color is black or cream.

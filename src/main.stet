@@ -39,7 +39,7 @@ data Options {
     not key or min(width, height) >= strip.min_side,
     "--key needs a width and a height of at least 512",
     not key or png.Side.of(height + strip.height_for(width, height)) is not none,
-    "--key would make the file too tall for a PNG",
+    "--key would make the file over 1,000,000 pixels tall",
     key or title is none, "--title needs --key",
     not View { width, height, center, zoom }.is_too_deep(),
     "--zoom is too deep for this size and center"

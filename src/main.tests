@@ -249,8 +249,8 @@ fn expect_refused(options: Str, message: Str) {
 
 test "a number that's out of range is refused" with scenarios {
   with_tool(() => {
-    expect_refused("--width 0", "--width: has to be from 1 to 2147483647")
-    expect_refused("--height 2147483648", "--height: has to be from 1 to 2147483647")
+    expect_refused("--width 0", "--width: has to be from 1 to 1,000,000")
+    expect_refused("--height 2147483648", "--height: has to be from 1 to 1,000,000")
     expect_refused("--magnets 0", "--magnets: has to be from 1 to 8")
     expect_refused("--magnets 9", "--magnets: has to be from 1 to 8")
     expect_refused("--friction -1", "--friction: can't be negative")
@@ -344,8 +344,8 @@ test "a key is refused if there's no room for it" with scenarios {
   with_tool(() => {
     expect_refused("--key --height 511", "--key needs a width and a height of at least 512")
     expect_refused("--key --width 511", "--key needs a width and a height of at least 512")
-    expect_refused("--key --height 2147483478", "--key would make the file too tall for a PNG")
-    expect_refused("--key --height 2147483477", "--zoom is too deep")  // The key itself fits.
+    expect_refused("--key --height 999831", "--key would make the file over 1,000,000 pixels tall")
+    expect run_command("nowhere/out.png --key --height 999830").exit_code == 1
   })
 }
 

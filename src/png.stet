@@ -4,7 +4,7 @@ import ./zlib
 
 const no_filter: [u8; 1] = [0]  // This starts each row.
 
-pub type Side = Int where 1 <= it < 1 << 31, "has to be from 1 to 2147483647"
+pub type Side = Int where 1 <= it <= 1_000_000, "has to be from 1 to 1,000,000"
 
 pub type Writer { width: Side, height: Side, pixels_written: Int = 0, compressor: zlib.Compressor }
 

@@ -117,6 +117,12 @@ def test_a_row_or_a_column_that_is_longer_than_a_batch():
         assert [line.split()[1] for line in done.stderr.splitlines()] == [b"5.56%", b"5.56%", b"1.61%", b"87.28%"]
 
 
+def test_the_longest_sides():
+    for width, height in [(1_000_000, 1), (1, 1_000_000)]:
+        rows = read_png(run("-", f"--width={width}", f"--height={height}", "--steps=0"))
+        assert (len(rows[0]), len(rows)) == (width, height)
+
+
 def processor_seconds(options):
     before = resource.getrusage(resource.RUSAGE_CHILDREN).ru_utime
     run("-", *options.split())
@@ -139,4 +145,5 @@ if __name__ == "__main__":
     test_cores_make_no_difference()
     test_a_large_poster_holds_a_small_one()
     test_a_row_or_a_column_that_is_longer_than_a_batch()
+    test_the_longest_sides()
     test_magnets_in_a_row_take_no_longer_than_others()
