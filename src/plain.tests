@@ -137,11 +137,12 @@ test "bobs that come to rest in one hollow all end alike, and never unsettled" (
 }
 
 // The README's equation of motion, in F64 and with steps that are 200 times as short.
-fn exact_position(magnets: [Point], start: Point, seconds: F64) -> (F64, F64) {
+fn exact_position(toy: Desk, start: Point, seconds: F64) -> (F64, F64) {
+  drag = F64(toy.friction)
   var x = F64(start.x), y = F64(start.y), vx = 0.0, vy = 0.0, time = 0.0
   while time < seconds {
-    var ax = -0.5 * x - 0.2 * vx, ay = -0.5 * y - 0.2 * vy
-    for magnet in magnets {
+    var ax = -0.5 * x - drag * vx, ay = -0.5 * y - drag * vy
+    for magnet in toy.magnets {
       (dx, dy) = (F64(magnet.x) - x, F64(magnet.y) - y)
       weight = 0.5 / (dx * dx + dy * dy + 0.4 * 0.4).powi(2)
       (ax, ay) = (ax + dx * weight, ay + dy * weight)
@@ -154,14 +155,19 @@ fn exact_position(magnets: [Point], start: Point, seconds: F64) -> (F64, F64) {
   (x, y)
 }
 
-test "the steps follow the equation of motion" {
-  start = each(at(2.0, 1.5), at(-3.0, 0.5), at(0.4, -2.5))
+fn expect_to_follow_the_equation(friction: desk.Friction, start: Point) {
+  toy = Desk(usual.magnets, friction, max_steps: 50)
   var bob = Bob { x: start.x, y: start.y }
-  for _ in 0..50 { bob = bob.stepped(usual) }
+  for _ in 0..50 { bob = bob.stepped(toy) }
 
   // The first step is a whole kick from rest, which puts the bob half a step ahead.
-  (x, y) = exact_position(usual.magnets, start, 50.5 * 0.04)
+  (x, y) = exact_position(toy, start, 50.5 * 0.04)
   expect (F64(bob.x) - x).hypot(F64(bob.y) - y) < 0.02
+}
+
+test "the steps follow the equation of motion" {
+  expect_to_follow_the_equation(0.2, each(at(2.0, 1.5), at(-3.0, 0.5), at(0.4, -2.5)))
+  expect_to_follow_the_equation(1000.0, at(2.0, 1.0))
 }
 
 // Squaring it gives less than the smallest normal float, which takes some processors 30 times as
