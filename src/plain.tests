@@ -170,6 +170,15 @@ test "the steps follow the equation of motion" {
   expect_to_follow_the_equation(1000.0, at(2.0, 1.0))
 }
 
+test "the steps follow the equation of motion at any friction" (
+  friction: desk.Friction,
+  thousandths: u16,
+) {
+  if not friction.is_finite() { return }  // The command line refuses it.
+  start = each(at(2.0, 1.5), at(-3.0, 0.5), at(0.4, -2.5))
+  expect_to_follow_the_equation(each(friction, F32(thousandths) / 1000.0), start)
+}
+
 // Squaring it gives less than the smallest normal float, which takes some processors 30 times as
 // long as any other product.
 fn underflows(number: F32) -> Bool { number != 0.0 and number * number < F32.smallest_normal() }
