@@ -159,8 +159,9 @@ pub fn ink(outcome: Outcome, friction: Friction) -> u8 {
   if outcome is :stopped { return stopped_ink }
   :settled(magnet, steps) = outcome else return 0
 
-  // A swing's energy decays by a factor of e in 1 / friction seconds, so this measure suits any
-  // friction. It mustn't be scaled by the poster's other swings, or a pixel would depend on them.
+  // With light friction, a swing's energy decays by a factor of e in 1 / friction seconds, which is
+  // the unit here. It mustn't be scaled by the poster's other swings, or a pixel would depend on
+  // them.
   decays = F32(steps) * desk.time_step * friction
   shade = (decays * decays * 0.75).to_int_clamped(0, shades - 1)
   u8(1 + magnet * shades + shade)

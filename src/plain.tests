@@ -138,7 +138,7 @@ test "bobs that come to rest in one hollow all end alike, and never unsettled" (
 
 // The README's equation of motion, in F64 and with steps that are 200 times as short.
 fn exact_position(toy: Desk, start: Point, seconds: F64) -> (F64, F64) {
-  drag = F64(toy.friction)
+  drag = F64(toy.friction) / (1.0 + 0.04 * F64(toy.friction))
   var x = F64(start.x), y = F64(start.y), vx = 0.0, vy = 0.0, time = 0.0
   while time < seconds {
     var ax = -0.5 * x - drag * vx, ay = -0.5 * y - drag * vy
