@@ -1,12 +1,7 @@
 # Notes
 
 ## Open questions
-- Is it right to refuse a `--color` that would break rule 4 or 7? The ticket doesn't list those among
-  the colors that can't be used, but I kept the rules. So `ffffff` and `000000` are refused, and so is
-  one color for two magnets. Shades count too: `cccccc` fades to the poster's gray, and `0072b2` and
-  `0072b3` fade to the same color.
-- Should a very dark `--color` fade some other way? Every color fades toward `100c2c`, as the ticket
-  asks. So one that's darker than that gets lighter, though the strip says that longer swings are darker.
+None.
 
 ## What must always hold
 1. Every pixel that isn't drawn on is what I'd get by following that one swing by itself, whichever
@@ -31,6 +26,8 @@
 ## Other rules
 - A swing is looked at before its first step and after each one, the last included. So a pendulum
   that's released over a magnet that it can't leave has settled in 0 steps.
+- A bob that has stopped away from the magnets still takes all its steps.
+- Shades go by `--friction` as it's given, so with heavy friction most of a poster has the darkest one.
 - With no friction, a bob that's slow, close and trapped still wins, though it never stops.
 - Magnets may be put anywhere. One that's near another, or far from the middle, may win nothing.
 - A swing whose numbers overflow is white, and isn't an error.

@@ -76,3 +76,10 @@ The worst is first.
    README.md's equation the bob moves only 0.1 in 2,000 steps. At the default it's off by under 1%.
 5. **A width of over 1,000,000 doesn't open in libpng,** at its usual limits, though rule 5 says any
    viewer. The file is valid, and Go reads it. Few users would ask for one.
+
+## What the owner decided about those gaps
+- **Mended:** the blank poster at 0.1 from a magnet, too deep a zoom, swing A over a dark magnet, sides
+  over 1,000,000, and README.md's equation at heavy friction.
+- **Accepted as they are:** gray for a lingering bob, white for an almost flat bottom, dark posters at
+  heavy friction, and stopped bobs that take all their steps. It's right to refuse a `--color` that
+  would break rule 4 or 7 of NOTES.md, and the fade stays.
