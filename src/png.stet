@@ -40,8 +40,9 @@ fn overwrite(edit list: List<u8>, bytes: [u8]) {
 pub fn start(width: Side, height: Side, colors: [[u8; 3]], edit out: List<u8>) -> Writer {
   require 1 <= colors.size <= 256
 
-  // libpng, which most viewers use, calls a longer side invalid.
-  claim width <= 1_000_000 and height <= 1_000_000
+  // The header has this size. libpng, which most viewers use, calls a longer side invalid.
+  claim out.be32((old out).size + 16) is some(written) and written == width <= 1_000_000
+  claim out.be32((old out).size + 20) is some(written) and written == height <= 1_000_000
 
   out.extend([0x89, 'P', 'N', 'G', '\r', '\n', 0x1a, '\n'])
   var header = List<u8>()
