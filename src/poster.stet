@@ -178,8 +178,10 @@ simd fn paint_side_by_side(toy: Desk, view: View, first: Int, edit inks: [u8]) {
   while released < inks.size {
     invariant scan.is_at(view, first + released) and identical(swings.toy(), toy)
 
-    // Each pixel is right or still owed, and at the end nothing is owed.
+    // Each pixel is right or still owed.
     invariant is_painting(swings, [], inks, toy, view, first, released)
+
+    // At the end nothing is owed.
     invariant if released >= inks.size {
       every report: Report { swings.owes(report) == 0 }
     }
