@@ -7,7 +7,7 @@ import sys
 
 sys.dont_write_bytecode = True
 sys.path.append(str(pathlib.Path(__file__).parent / "../test"))
-from marked import check_marks
+from harness import check_marks
 
 swings = "swing A: yellow after 514 steps\nswing B: teal after 489 steps\n"
 check_marks("--width 3508 --height 3792", ["--trace", "1,1", "--trace", "1.01,1"], (3508, 4961), swings)

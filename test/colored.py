@@ -1,33 +1,14 @@
 #!/usr/bin/env python3
 # Runs the built program, $PROGRAM, with --color, against a model of the fade and of what's refused.
 import itertools
-import os
 import random
-import subprocess
 import sys
 
 sys.dont_write_bytecode = True
-from marked import BLACK, CREAM, poster_and_legend
-from poster import GRAY, WHITE, run
+from harness import BLACK, CREAM, GRAY, USUAL, WHITE, png_of, rows_and_legend, run, shades
 
-USUAL = {
-    "red": "ff5c46",
-    "yellow": "ffd65c",
-    "teal": "2ed0be",
-    "blue": "5888ff",
-    "pink": "fa7acc",
-    "green": "96de48",
-    "purple": "a660f6",
-    "orange": "ff9824",
-}
 RESERVED = [WHITE, GRAY, BLACK, CREAM]
 PAINTED = ["0072b2", "e69f00", "cc79a7"]
-
-
-def shades(digits):
-    fades = [66 * shade // 30 for shade in range(31)]
-    parts = list(zip(bytes.fromhex(digits), (16, 12, 44)))
-    return [tuple((part * (100 - fade) + shadow * fade) // 100 for part, shadow in parts) for fade in fades]
 
 
 def flags(chosen):
@@ -36,12 +17,12 @@ def flags(chosen):
 
 def check_recolored(options, chosen):
     """The poster and legend are the usual ones, with each shade and name swapped for the chosen one."""
-    usual, expected_legend = poster_and_legend(*options.split())
+    usual, expected_legend = rows_and_legend(*options.split())
     swapped = {}
     for (name, old), new in zip(USUAL.items(), chosen):
-        swapped |= zip(shades(old), shades(new))
+        swapped |= zip(shades(old), shades(bytes.fromhex(new)))
         expected_legend = expected_legend.replace(f"{name:6} ", f"{new} ").replace(f": {name} ", f": {new} ")
-    rows, legend = poster_and_legend(*options.split(), *flags(chosen))
+    rows, legend = rows_and_legend(*options.split(), *flags(chosen))
     assert legend == expected_legend, options
     assert rows == [[swapped.get(color, color) for color in row] for row in usual], options
     return rows, legend
@@ -71,8 +52,8 @@ def test_only_colors_and_names_change():
 
 def test_swing_a_is_edged_with_cream_over_a_black_magnet():
     options = ["--key", "--trace", "0.3,2", "--trace", "1,1"]
-    usual, _ = poster_and_legend(*options)
-    rows, legend = poster_and_legend(*options, "--color", "000001")
+    usual, _ = rows_and_legend(*options)
+    rows, legend = rows_and_legend(*options, "--color", "000001")
     assert legend.splitlines() == [
         "000001  34.16%  magnet at 0.00, 1.00",
         "yellow  32.92%  magnet at 0.87, -0.50",
@@ -84,7 +65,7 @@ def test_swing_a_is_edged_with_cream_over_a_black_magnet():
     ]
 
     # Cream is all that's new. It covers only swings' colors, and doesn't reach the strip.
-    swapped = dict(zip(shades(USUAL["red"]), shades("000001")))
+    swapped = dict(zip(shades(USUAL["red"]), shades((0, 0, 1))))
     unedged = [[swapped.get(color, color) for color in row] for row in usual]
     edge = [(old, new) for pair in zip(unedged, rows) for old, new in zip(*pair) if old != new]
     assert len(edge) > 1000 and all(old != BLACK and new == CREAM for old, new in edge), len(edge)
@@ -92,13 +73,13 @@ def test_swing_a_is_edged_with_cream_over_a_black_magnet():
 
 
 def test_the_usual_red_makes_the_usual_file():
-    assert run("-", "--color", "ff5c46") == run("-")
-    assert run("-", "--key", "--color", "FF5C46") == run("-", "--key")
+    assert png_of("--color", "ff5c46") == png_of()
+    assert png_of("--key", "--color", "FF5C46") == png_of("--key")
 
 
 def test_plain_makes_the_same_file():
-    options = ["-", "--width", "64", "--height", "48", "--trace", "1,1", *flags(PAINTED)]
-    assert run(*options) == run(*options, "--plain")
+    options = ["--width", "64", "--height", "48", "--trace", "1,1", *flags(PAINTED)]
+    assert png_of(*options) == png_of(*options, "--plain")
 
 
 def test_colors_are_refused_just_when_they_clash():
@@ -107,15 +88,15 @@ def test_colors_are_refused_just_when_they_clash():
         count, chosen = rng.randint(1, 8), []
         for _ in range(rng.randint(1, min(count, 3))):
             # Colors that are picked at random hardly ever clash, so these are near ones that would.
-            near = rng.choice(RESERVED + [rng.choice(shades(digits)) for digits in [*USUAL.values(), *chosen]])
-            chosen.append(bytes(min(max(part + rng.randint(-1, 1), 0), 255) for part in near).hex())
+            near = rng.choice(RESERVED + [rng.choice(shades(hue)) for hue in [*USUAL.values(), *chosen]])
+            chosen.append(bytes(min(max(part + rng.randint(-1, 1), 0), 255) for part in near))
         hues = chosen + list(USUAL.values())[len(chosen) : count]
-        colors = RESERVED + [color for digits in hues for color in set(shades(digits))]
+        colors = RESERVED + [color for hue in hues for color in set(shades(hue))]
         clashes = len(set(colors)) < len(colors)
-        command = [os.environ["PROGRAM"], "-", "--width=1", "--height=1", f"--magnets={count}", *flags(chosen)]
-        done = subprocess.run(command, capture_output=True)
-        assert done.returncode == (2 if clashes else 0), command
-        assert (done.stdout == b"") == (b"--color" in done.stderr) == clashes, command
+        options = ["--width=1", "--height=1", f"--magnets={count}", *flags(hue.hex() for hue in chosen)]
+        done = run("-", *options, check=False)
+        assert done.returncode == (2 if clashes else 0), options
+        assert (done.stdout == b"") == (b"--color" in done.stderr) == clashes, options
         outcomes.append(clashes)
     assert 50 < sum(outcomes) < 250, sum(outcomes)
 
