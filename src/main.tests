@@ -7,6 +7,14 @@ const red: [u8; 3] = [255, 92, 70]
 const white: [u8; 3] = [255, 255, 255]
 const usual_colors = palette.usual.colors()
 
+// Centers at which to try the limit on the zoom. Floats are twice as far apart on one side of 2 as
+// on the other, and the last has none beyond it.
+const centers: [F32; 6] = [0.0, 1e-40, 0.3, 2.0, -2.0, 3.4028235e38]
+
+type Few = Int where 1 <= it <= 6
+type Eighths = Int where 1 <= it <= 20
+type Nudge = Int where -2 <= it <= 2
+
 fn with_tool(scene: fn()) {
   scenarios.run(main, autostart: false, files: [("old.png", "an old poster")], scene)
 }
@@ -14,6 +22,40 @@ fn with_tool(scene: fn()) {
 fn saved_poster() -> Picture {
   read_png(read_file_bytes("out.png") else panic("it wasn't saved"))
 }
+
+fn name_of(color: [u8; 3]) -> Text {
+  if color == white { return "white" }
+  if color == [200, 200, 200] { return "gray" }
+  ink = usual_colors.find(color) else panic("it's not in the palette")
+  palette.usual.hues[(ink - 1) / 31].name
+}
+
+// This also checks that the poster has its colors in the legend's shares.
+fn legend_of(options: Str) -> Text {
+  outcome = run_command("out.png --width 50 --height 50 {options}")
+  expect outcome.exit_code == 0 and outcome.stdout == ""
+  names = saved_poster().pixels.map(color => name_of(color))
+  for line in outcome.stderr.lines() {
+    percent = F64(names.count(name => line.starts_with(name))) / 25.0
+    expect line.contains(" {percent.to_fixed(2)}% ")
+  }
+
+  outcome.stderr
+}
+
+fn expect_refused(options: Str, message: Str) {
+  outcome = run_command("old.png {options}")
+  expect outcome.exit_code == 2
+  expect outcome.stderr.contains(message)
+  expect read_file_bytes("old.png") == copy "an old poster".bytes
+}
+
+// A missing folder stops the run with 1, once its options have been accepted, so no work is done.
+fn expect_accepted(options: Str) {
+  expect run_command("nowhere/out.png {options}").exit_code == 1
+}
+
+// Posters and legends
 
 test "it saves a poster, and prints a legend" with scenarios {
   with_tool(() => {
@@ -58,26 +100,6 @@ test "a view that's too wide for the arithmetic has no winners" with scenarios {
     expect run_command("out.png --zoom 1e-300 --width 2 --height 1").exit_code == 0
     expect saved_poster().pixels == [white, white]
   })
-}
-
-fn name_of(color: [u8; 3]) -> Text {
-  if color == white { return "white" }
-  if color == [200, 200, 200] { return "gray" }
-  ink = usual_colors.find(color) else panic("it's not in the palette")
-  palette.usual.hues[(ink - 1) / 31].name
-}
-
-// This also checks that the poster has its colors in the legend's shares.
-fn legend_of(options: Str) -> Text {
-  outcome = run_command("out.png --width 50 --height 50 {options}")
-  expect outcome.exit_code == 0 and outcome.stdout == ""
-  names = saved_poster().pixels.map(color => name_of(color))
-  for line in outcome.stderr.lines() {
-    percent = F64(names.count(name => line.starts_with(name))) / 25.0
-    expect line.contains(" {percent.to_fixed(2)}% ")
-  }
-
-  outcome.stderr
 }
 
 test "a magnet that the bob only pauses over wins nothing" with scenarios {
@@ -128,6 +150,8 @@ test "bobs that stop 0.1 from two magnets are gray, and any nearer are won" with
     expect outcome.exit_code == 0 and outcome.stderr.contains(lines)
   })
 }
+
+// Traces and chosen colors
 
 test "each trace's ending follows the legend, whose shares stay the same" with scenarios {
   (options, traced, endings) = each(
@@ -240,17 +264,10 @@ test "a chosen color is that of its magnet's shortest swings" with scenarios {
   })
 }
 
-fn expect_refused(options: Str, message: Str) {
-  outcome = run_command("old.png {options}")
-  expect outcome.exit_code == 2
-  expect outcome.stderr.contains(message)
-  expect read_file_bytes("old.png") == copy "an old poster".bytes
-}
+// Options that are refused
 
 test "a number that's out of range is refused" with scenarios {
   with_tool(() => {
-    expect_refused("--width 0", "--width: has to be from 1 to 1,000,000")
-    expect_refused("--height 2147483648", "--height: has to be from 1 to 1,000,000")
     expect_refused("--magnets 0", "--magnets: has to be from 1 to 8")
     expect_refused("--magnets 9", "--magnets: has to be from 1 to 8")
     expect_refused("--friction -1", "--friction: can't be negative")
@@ -262,62 +279,6 @@ test "a number that's out of range is refused" with scenarios {
     expect_refused("--zoom inf", "--zoom has to be a number")
     expect_refused("--zoom 1e999", "--zoom has to be a number")
     expect_refused("--zoom 0", "--zoom: has to be above 0")
-  })
-}
-
-test "a zoom is refused once it's too deep for the size and center" with scenarios {
-  with_tool(() => {
-    for zoom in ["50000", "1e6", "1e8"] {
-      expect_refused(
-        "--magnets 4 --center 2,2 --zoom {zoom}",
-        "--zoom is too deep for this size and center",
-      )
-    }
-
-    small = "out.png --width 20 --height 20"
-    expect run_command("{small} --zoom 1e8").exit_code == 0
-    outcome = run_command("{small} --magnets 4 --center 2,2 --zoom 1250000")
-    shares = """
-      red     48.75%  magnet at 0.00, 1.00
-      yellow  47.00%  magnet at 1.00, 0.00
-      teal     2.75%  magnet at 0.00, -1.00
-      blue     1.50%  magnet at -1.00, 0.00
-      """
-    expect outcome.exit_code == 0 and outcome.stderr.starts_with(shares)
-  })
-}
-
-type Few = Int where 1 <= it <= 6
-type Eighths = Int where 1 <= it <= 20
-
-// Floats are twice as far apart on one side of 2 as on the other, and the last has none beyond it.
-const centers: [F32; 6] = [0.0, 1e-40, 0.3, 2.0, -2.0, 3.4028235e38]
-
-test "a poster is refused just when two pixels would have one release point" (
-  width: Few,
-  height: Few,
-  x: Few,
-  y: Few,
-  eighths: Eighths,
-) with scenarios {
-  center = Point { x: centers[x - 1], y: centers[y - 1] }
-
-  // Pixels are about as far apart as the floats near one coordinate, or so far that many overflow.
-  gap = max(each(F64(center.x), F64(center.y), 1e46).abs() / 2.0.powi(23), 2.0.powi(-149))
-  zoom = 6.0 / F64(min(width, height)) / (gap * F64(eighths) / 8.0)
-  frame = View { width, height, center, zoom }
-  points = List.filled_by(width * height, pixel => frame.release_point(pixel))
-  finite = points.filter(point => point.x.is_finite() and point.y.is_finite())
-  options = "--width {width} --height {height} --center {center} --zoom {zoom} --steps 0"
-  with_tool(() => {
-    if finite.any(point => finite.count(other => other == point) > 1) {
-      expect_refused(options, "--zoom")
-    } else {
-      expect run_command("out.png {options}").exit_code == 0
-      for pixel, color in saved_poster().pixels {
-        expect finite.has(points[pixel]) or color == white
-      }
-    }
   })
 }
 
@@ -340,42 +301,10 @@ test "a third trace is refused, and so is one with too many steps" with scenario
   })
 }
 
-test "a key is refused if there's no room for it" with scenarios {
+test "a key is refused if the picture is too small for it" with scenarios {
   with_tool(() => {
     expect_refused("--key --height 511", "--key needs a width and a height of at least 512")
     expect_refused("--key --width 511", "--key needs a width and a height of at least 512")
-    expect_refused("--key --height 999831", "--key would make the file over 1,000,000 pixels tall")
-    expect run_command("nowhere/out.png --key --height 999830").exit_code == 1
-  })
-}
-
-test "a poster that's too long for the usual PNG reader is refused" with scenarios {
-  with_tool(() => {
-    expect_refused("--width 1000001 --height 1 --steps 0", "--width")
-    expect_refused("--width 1 --height 1000001 --steps 0", "--height")
-    expect_refused("--key --width 512 --height 999900 --steps 0", "--key")
-  })
-}
-
-type Nudge = Int where -2 <= it <= 2
-
-// A missing folder stops the run with 1, once its options have been accepted.
-test "a size is accepted just when neither side of the file is over 1,000,000" (
-  shorter: u16,
-  nudge: Nudge,
-  has_key: Bool,
-) with scenarios {
-  side = 512 + Int(shorter)
-  (width, height) = each(
-    (1_000_000 + nudge, side),
-    (side, 1_000_000 + nudge),
-    (side, 1_000_000 - side / 3 + nudge),
-    (1_000_000, 750_000 + nudge),
-  )
-  (key, strip_height) = if has_key { ("--key", min(width, height) / 3) } else { ("", 0) }
-  with_tool(() => {
-    outcome = run_command("nowhere/out.png --width {width} --height {height} {key}")
-    expect outcome.exit_code == if max(width, height + strip_height) <= 1_000_000 { 1 } else { 2 }
   })
 }
 
@@ -389,7 +318,7 @@ test "a bad title is refused, and so is one without a key" with scenarios {
     }
 
     expect_refused("--title Chaos", "--title needs --key")
-    expect run_command("nowhere/out.png --key --title {"~".repeat(60)}").exit_code == 1
+    expect_accepted("--key --title {"~".repeat(60)}")
   })
 }
 
@@ -424,6 +353,99 @@ test "a color that could be taken for something else is refused" with scenarios 
   )
   with_tool(() => expect_refused("--color {colors}", "--color {message}"))
 }
+
+// The limit on a side
+
+test "a side that's out of range is refused, by the option that's at fault" with scenarios {
+  (range, too_tall) =
+    ("has to be from 1 to 1,000,000", "would make the file over 1,000,000 pixels tall")
+  with_tool(() => {
+    expect_refused("--width 0", "--width: {range}")
+    expect_refused("--width 1000001 --height 1 --steps 0", "--width: {range}")
+    expect_refused("--width 1 --height 1000001 --steps 0", "--height: {range}")
+    expect_refused("--height 2147483648", "--height: {range}")
+    expect_refused("--key --width 512 --height 999900 --steps 0", "--key {too_tall}")
+    expect_refused("--key --height 999831", "--key {too_tall}")
+    expect_accepted("--key --height 999830")
+  })
+}
+
+test "a size is accepted just when neither side of the file is over 1,000,000" (
+  shorter: u16,
+  nudge: Nudge,
+  has_key: Bool,
+) with scenarios {
+  side = 512 + Int(shorter)
+  (width, height) = each(
+    (1_000_000 + nudge, side),
+    (side, 1_000_000 + nudge),
+    (side, 1_000_000 - side / 3 + nudge),
+    (1_000_000, 750_000 + nudge),
+  )
+  (key, strip_height) = if has_key { ("--key", min(width, height) / 3) } else { ("", 0) }
+  options = "--width {width} --height {height} {key}"
+  with_tool(() => {
+    if max(width, height + strip_height) <= 1_000_000 {
+      expect_accepted(options)
+    } else {
+      expect_refused(options, "1,000,000")
+    }
+  })
+}
+
+// The limit on the zoom
+
+test "a zoom is refused once it's too deep for the size and center" with scenarios {
+  with_tool(() => {
+    for zoom in ["50000", "1e6", "1e8"] {
+      expect_refused(
+        "--magnets 4 --center 2,2 --zoom {zoom}",
+        "--zoom is too deep for this size and center",
+      )
+    }
+
+    small = "out.png --width 20 --height 20"
+    expect run_command("{small} --zoom 1e8").exit_code == 0
+    outcome = run_command("{small} --magnets 4 --center 2,2 --zoom 1250000")
+    shares = """
+      red     48.75%  magnet at 0.00, 1.00
+      yellow  47.00%  magnet at 1.00, 0.00
+      teal     2.75%  magnet at 0.00, -1.00
+      blue     1.50%  magnet at -1.00, 0.00
+      """
+    expect outcome.exit_code == 0 and outcome.stderr.starts_with(shares)
+  })
+}
+
+test "a poster is refused just when two pixels would have one release point" (
+  width: Few,
+  height: Few,
+  x: Few,
+  y: Few,
+  eighths: Eighths,
+) with scenarios {
+  center = Point { x: centers[x - 1], y: centers[y - 1] }
+
+  // Pixels are about as far apart as the floats near one coordinate, or so far that many overflow.
+  gap = max(each(F64(center.x), F64(center.y), 1e46).abs() / 2.0.powi(23), 2.0.powi(-149))
+  zoom = 6.0 / F64(min(width, height)) / (gap * F64(eighths) / 8.0)
+  frame = View { width, height, center, zoom }
+  points = List.filled_by(width * height, pixel => frame.release_point(pixel))
+  finite = points.filter(point => point.x.is_finite() and point.y.is_finite())
+  options = "--width {width} --height {height} --center {center} --zoom {zoom} --steps 0"
+  with_tool(() => {
+    if finite.any(point => finite.count(other => other == point) > 1) {
+      expect_refused(options, "--zoom")
+    } else {
+      expect run_command("out.png {options}").exit_code == 0
+      for pixel, color in saved_poster().pixels {
+        expect finite.has(points[pixel]) or color == white
+      }
+    }
+  })
+}
+
+// Saving
 
 test "a poster that can't be saved is reported before any work is done" with scenarios {
   with_tool(() => {
