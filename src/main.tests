@@ -1,4 +1,6 @@
 // These tests run the real main on a simulated machine.
+import codec
+import sha256
 import server/scenarios { CommandResult, check_all_or_nothing, read_file_bytes, run_command }
 import ./decoders { Picture, read_png }
 import ./palette
@@ -148,6 +150,73 @@ test "bobs that stop 0.1 from two magnets are gray, and any nearer are won" with
   with_tool(() => {
     outcome = run_command("out.png {options}")
     expect outcome.exit_code == 0 and outcome.stderr.contains(lines)
+  })
+}
+
+test "unusual posters have just these bytes and legends" with scenarios {
+  (options, digest, legend) = each(
+    (
+      "--width 25 --height 16 --magnets 8 --center 0.5,-0.25 --zoom 2",
+      "1bb1f96f961547076e738701ac83ac0b2d292886db22b6f0203fdd3ee7ba3645",
+      """
+        red     13.25%  magnet at 0.00, 1.00
+        yellow  11.75%  magnet at 0.71, 0.71
+        teal    10.75%  magnet at 1.00, 0.00
+        blue     9.00%  magnet at 0.71, -0.71
+        pink    12.50%  magnet at 0.00, -1.00
+        green   14.50%  magnet at -0.71, -0.71
+        purple  12.00%  magnet at -1.00, 0.00
+        orange  16.25%  magnet at -0.71, 0.71
+        gray     0.00%  stopped away from every magnet
+        white    0.00%  not settled after 2,000 steps
+        """,
+    ),
+    (
+      "--width 10 --height 10 --friction 1000 --trace 2,1",
+      "9c75506e7e4524201da7c225c0415913ff477faa714ded351c063643bd74a124",
+      """
+        red     36.00%  magnet at 0.00, 1.00
+        yellow  31.00%  magnet at 0.87, -0.50
+        teal    31.00%  magnet at -0.87, -0.50
+        gray     0.00%  stopped away from every magnet
+        white    2.00%  not settled after 2,000 steps
+        swing A: yellow after 1,279 steps
+        """,
+    ),
+    (
+      "--width 1 --height 1 --magnet -0.001,1 --center 1,1 --steps 1 --trace 1,1",
+      "dd270f60ff153e2ed9a8969f3e9b9d6e681ae80c5c6b2c3d9486c0f9e5c1fab6",
+      """
+        red      0.00%  magnet at 0.00, 1.00
+        gray     0.00%  stopped away from every magnet
+        white  100.00%  not settled after 1 step
+        swing A: white, not settled after 1 step
+        """,
+    ),
+    (
+      "--width 10 --height 10 --magnet 3.56,0 --center 3.5,0 --zoom 30",
+      "6920dc43f4d4538a65aafbfc03e4a086efae6a1c35d31be5e827255e0c3b9460",
+      """
+        red      0.00%  magnet at 3.56, 0.00
+        gray   100.00%  stopped away from every magnet
+        white    0.00%  not settled after 2,000 steps
+        """,
+    ),
+    (
+      "--width 4 --height 4 --zoom 1e-300",
+      "bf968c1e6a40e6985f08a99f73400be24be5e1710cce4f36b4961e87c2f135e6",
+      """
+        red      0.00%  magnet at 0.00, 1.00
+        yellow   0.00%  magnet at 0.87, -0.50
+        teal     0.00%  magnet at -0.87, -0.50
+        gray     0.00%  stopped away from every magnet
+        white  100.00%  not settled after 2,000 steps
+        """,
+    ),
+  )
+  with_tool(() => {
+    expect run_command("out.png {options}") == CommandResult { stderr: "{legend}\n" }
+    expect read_file_bytes("out.png") is some(file) and codec.hex(sha256.sha256(file)) == digest
   })
 }
 
@@ -453,6 +522,30 @@ test "a poster that can't be saved is reported before any work is done" with sce
       exit_code: 1,
       stderr: "magnet-poster: \"nowhere/out.png\": no such file or folder\n",
     }
+  })
+}
+
+test "a run that fails says why, and writes nothing" with scenarios {
+  (path, options, exit_code, reason) = each(
+    (
+      "out.png",
+      "--color 2ed0be",
+      2,
+      "--color 2ed0be shares a shade with magnet 3, which is teal (see --help)",
+    ),
+    ("out.png", "--title Chaos", 2, "--title needs --key (see --help)"),
+    (
+      "out.png",
+      "--center 2,2 --zoom 1e8 --color ffffff",
+      2,
+      "--zoom is too deep for this size and center (see --help)",
+    ),
+    ("nowhere/out.png", "", 1, "\"nowhere/out.png\": no such file or folder"),
+  )
+  with_tool(() => {
+    expect run_command("{path} {options}")
+      == CommandResult { exit_code, stderr: "magnet-poster: {reason}\n" }
+    expect read_file_bytes(path) is none
   })
 }
 
