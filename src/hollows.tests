@@ -1,8 +1,7 @@
 import random
 import ./desk { Desk }
-import ./samples { scattered }
+import ./samples { at, scattered }
 
-fn at(x: F32, y: F32) -> Point { Point { x, y } }
 fn in_a_row(xs: [F32]) -> Magnets { xs.map(x => at(x, 0.0)) }
 fn winners(magnets: Magnets) -> List<Int> { survey(magnets).map(each => Int(each.magnet)).sorted() }
 

@@ -1,7 +1,5 @@
 import random
-import ./samples { scattered, usual, usual_with }
-
-fn at(x: F32, y: F32) -> Point { Point { x, y } }
+import ./samples { at, scattered, usual, usual_with }
 
 test "a bob that's released over a magnet has settled already" {
   for index, magnet in usual.magnets { expect swing(usual, magnet) == :settled(index, 0) }

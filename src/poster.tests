@@ -1,27 +1,51 @@
-import ./decoders { read_png }
+import random
+import ./decoders { Picture, read_png }
 import ./desk { Point }
-import ./samples
+import ./samples { inks_of, origin, square }
 
 const colors = palette.usual.colors()
 const marked_colors = palette.usual.marked_colors()
+const black: [u8; 3] = [0, 0, 0]
+const cream: [u8; 3] = [255, 248, 220]
 
-type Small = Int where 1 <= it <= 9
+type Tiny = Int where 1 <= it <= 9
+type Small = Int where 1 <= it <= 30
+type Nudge = Int where -2 <= it <= 2
+
+// Draws the poster into bytes, and reads them back.
+fn read_back(plan: Poster, batch_size: Size = usual_batch_size) -> (Picture, Tally) {
+  var file = List<u8>()
+  tally = plan.draw(bytes => file.extend(bytes), batch_size)
+  (read_png(file), tally)
+}
+
+fn pixels_of(plan: Poster) -> List<[u8; 3]> { read_back(plan).0.pixels }
+
+fn keyed(toy: Desk, side: Int = 512) -> Poster {
+  frame = View {
+    width: side,
+    height: side,
+    center: Point { x: 0.125, y: -1.0001 },
+    zoom: 0.987654321,
+  }
+
+  Poster { toy, view: frame, method: :side_by_side, has_key: true }
+}
 
 test "each pixel is its own swing's color, however the work is cut up" (
-  width: Small,
-  height: Small,
+  width: Tiny,
+  height: Tiny,
   magnets: desk.MagnetCount,
   method: Method,
   batch_size: u8,
 ) {
   toy = Desk(desk.ring(magnets), friction: 0.5, max_steps: 250)
   frame = View { width, height, center: Point { x: 0.3, y: 0.1 }, zoom: 1.5 }
-  var file = List<u8>()
-  tally = Poster { toy, view: frame, method }.draw(bytes => file.extend(bytes), Int(batch_size) + 1)
+  (picture, tally) = read_back(Poster { toy, view: frame, method }, Int(batch_size) + 1)
 
   outcomes = List.filled_by(width * height, pixel => plain.swing(toy, frame.release_point(pixel)))
   pixels = outcomes.map(outcome => colors[palette.ink(outcome, 0.5)])
-  expect read_png(file) == decoders.Picture { width, height, pixels }
+  expect picture == Picture { width, height, pixels }
   expect tally.stopped == outcomes.count(outcome => outcome is :stopped)
   expect tally.unsettled == outcomes.count(outcome => outcome is :unsettled)
   for magnet, won in tally.won {
@@ -31,11 +55,9 @@ test "each pixel is its own swing's color, however the work is cut up" (
 
 test "pixels keep their places across several jobs" {
   toy = Desk(desk.ring(5), friction: 0.2, max_steps: 8)
-  frame = View { width: 75, height: 60, center: Point { x: 0.0, y: 0.0 }, zoom: 2.5 }
+  frame = View { width: 75, height: 60, center: origin, zoom: 2.5 }
   expect jobs_of(0, frame.pixel_count(), frame.width).size > 2
-  var file = List<u8>()
-  _ = Poster { toy, view: frame, method: :side_by_side }.draw(bytes => file.extend(bytes))
-  for pixel, color in read_png(file).pixels {
+  for pixel, color in pixels_of(Poster { toy, view: frame, method: :side_by_side }) {
     expect color == colors[palette.ink(plain.swing(toy, frame.release_point(pixel)), 0.2)]
   }
 }
@@ -49,17 +71,6 @@ test "jobs cover their batch in order, with no gaps" (start: u32, size: u32, wid
   }
 
   expect covered == end
-}
-
-fn keyed(toy: Desk, side: Int = 512) -> Poster {
-  frame = View {
-    width: side,
-    height: side,
-    center: Point { x: 0.125, y: -1.0001 },
-    zoom: 0.987654321,
-  }
-
-  Poster { toy, view: frame, method: :side_by_side, has_key: true }
 }
 
 test "the key gives the shares, the traces and the settings" {
@@ -106,26 +117,85 @@ test "the longest key fits on the smallest strips" {
 
 test "the strip goes below the picture, and no path or disc reaches it" {
   // The second magnet is on the bottom edge, and the path goes over that edge.
-  toy = Desk([Point { x: 0.0, y: 0.0 }, Point { x: 1.0, y: -4.04 }], friction: 0.2, max_steps: 9)
+  toy = Desk([origin, Point { x: 1.0, y: -4.04 }], friction: 0.2, max_steps: 9)
   plan = Poster { ..keyed(toy), traced: [traces.follow(toy, :a, Point { x: 0.0, y: -4.1 })] }
-  var file = List<u8>(), bare_file = List<u8>()
-  tally = plan.draw(bytes => file.extend(bytes), 9999)
-  expect tally
-    == Poster { ..plan, has_key: false, traced: [] }.draw(bytes => bare_file.extend(bytes))
+  (picture, tally) = read_back(plan, 9999)
+  (bare, bare_tally) = read_back(Poster { ..plan, has_key: false, traced: [] })
+  expect tally == bare_tally
 
-  var over = List.filled(512 * 512, u8(0)), below = List.filled(512 * 170, palette.cream_ink)
-  marks.draw(overlay.of(plan.view, plan.traced, toy.magnets), 512, 0, edit over)
+  over = inks_of(overlay.of(plan.view, plan.traced, toy.magnets), plan.view)
+  var below = List.filled(512 * 170, palette.cream_ink)
   marks.draw(
     strip.lay_out(plan.view, "Where will the pendulum stop?", plan.key_rows(tally)),
     512,
     0,
     edit below,
   )
-  var pixels = read_png(bare_file).pixels + below.map(ink => marked_colors[ink])
+  var pixels = bare.pixels + below.map(ink => marked_colors[ink])
   for pixel, ink in over {
     if ink != 0 { pixels[pixel] = marked_colors[ink] }
   }
 
   expect over.last_items(512).has(palette.cream_ink)
-  expect read_png(file) == decoders.Picture { width: 512, height: 682, pixels }
+  expect picture == Picture { width: 512, height: 682, pixels }
+}
+
+test "marks change only the pixels that they cover, and no share" (
+  width: Small,
+  height: Small,
+  method: Method,
+  batch_size: u8,
+  seed: u32,
+) {
+  var rng = random.new(seed)
+  toy = Desk(desk.ring(3), friction: 1.0, max_steps: 120)
+  view = View { width, height, center: origin, zoom: 2.0 }
+  [a, b] = samples.scattered(edit rng, 2, 3.0) else panic("there are two")
+  traced: List<Trace> = [traces.follow(toy, :a, a), traces.follow(toy, :b, b)]
+  (picture, tally) = read_back(Poster { toy, view, method, traced }, Int(batch_size) + 1)
+  (bare, bare_tally) = read_back(Poster { toy, view, method: :side_by_side })
+  expect tally == bare_tally
+
+  var pixels = copy bare.pixels
+  for pixel, ink in inks_of(overlay.of(view, traced), view) {
+    if ink != 0 {
+      pixels[pixel] = if ink == palette.black_ink { black } else { cream }
+    }
+  }
+
+  expect picture == Picture { ..bare, pixels }
+}
+
+test "if any magnet is dark, only cream touches swing A, and otherwise nothing is cream" (
+  magnets: desk.MagnetCount,
+  nudge: Nudge,
+  seed: u32,
+) {
+  // One magnet's color has a brightness of about 700, or is far to either side of that.
+  var rng = random.new(seed), hues = copy palette.usual.hues[..magnets]
+  (red, green) = (rng.below(40), 70 + rng.below(27))
+  edit hue = hues[rng.below(magnets)]
+  hue.rgb = each(
+    [u8(red), u8(green), u8(min(700 - 3 * red - 6 * green + nudge, 255))],
+    [0, 0, 1],
+    [233, 0, 0],
+    [0, 117, 0],
+    [254, 254, 254],
+  )
+  is_dark = 3 * Int(hue.rgb[0]) + 6 * Int(hue.rgb[1]) + Int(hue.rgb[2]) < 700
+  chosen = Palette(hues, magnets) catch _ { return }  // It clashes with another magnet's.
+
+  toy = Desk(desk.ring(magnets), friction: 0.2, max_steps: 0)
+  view = square(20 + rng.below(30))
+  swing = traces.follow(toy.with_limit(60), :a, samples.scattered(edit rng, 1, 2.5)[0])
+  pixels = pixels_of(Poster { toy, view, method: :side_by_side, traced: [swing], palette: chosen })
+  usual = pixels_of(Poster { toy, view, method: :side_by_side, traced: [swing] })
+  expect pixels.has(black) and pixels.has(cream) == is_dark
+  for pixel, color in pixels {
+    (x, y) = (pixel % view.width, pixel / view.width)
+    expect (color == black) == (usual[pixel] == black)
+    if is_dark and color == black and min(x, y) > 0 and max(x, y) < view.width - 1 {
+      expect [-view.width, -1, 1, view.width].all(step => [black, cream].has(pixels[pixel + step]))
+    }
+  }
 }

@@ -1,12 +1,20 @@
-// Desks, release points and the right answers, for the tests.
+// Desks, points, views and the right answers, for the tests.
 import random
 import ./desk { Desk, Outcome, Point }
 import ./marks { Mark, Place }
 import ./plain
+import ./view { View }
 
+pub const origin = Point { x: 0.0, y: 0.0 }
 pub const usual = usual_with(desk.ring(3))
 
 pub fn usual_with(magnets: desk.Magnets) -> Desk { Desk(magnets, friction: 0.2, max_steps: 2000) }
+
+pub fn at(x: F32, y: F32) -> Point { Point { x, y } }
+
+pub fn square(side: Int, zoom: F64 = 1.0) -> View {
+  View { width: side, height: side, center: origin, zoom }
+}
 
 pub fn scattered(edit rng: random.Rng, count: Size, reach: F64) -> List<Point> {
   var points = List<Point>()
@@ -29,6 +37,13 @@ pub fn distance_to_line(place: Place, from: Place, to: Place) -> F64 {
   (dx, dy) = (to.x - from.x, to.y - from.y)
   along = if from == to { 0.0 } else { ((x * dx + y * dy) / (dx * dx + dy * dy)).clamp(0.0, 1.0) }
   ((x - along * dx).powi(2) + (y - along * dy).powi(2)).sqrt()
+}
+
+// Pixels that aren't drawn on are 0.
+pub fn inks_of(drawn: [Mark], view: View) -> List<u8> {
+  var inks = List.filled(view.pixel_count(), u8(0))
+  marks.draw(drawn, view.width, 0, edit inks)
+  inks
 }
 
 // Each mark shows, keeps clear of the strip's edges, and shares no pixel with another.

@@ -1,4 +1,3 @@
-import ./desk { Point }
 import ./samples
 
 fn entry(size: Int, sample: Sample? = none) -> Entry {
@@ -7,7 +6,7 @@ fn entry(size: Int, sample: Sample? = none) -> Entry {
 
 test "nothing overlaps, is cut off or is left out" {
   (width, height) = each((512, 512), (512, 9000), (1500, 513), (701, 650))
-  view = View { width, height, center: Point { x: 0.0, y: 0.0 }, zoom: 1.0 }
+  view = View { width, height, center: samples.origin, zoom: 1.0 }
   swatches = List.filled(each(1, 10), entry(17, :swatch(1)))
   rows: List<Row> = [
     [entry(50)],

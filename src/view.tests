@@ -1,7 +1,5 @@
 import random
-import ./samples
-
-const origin = Point { x: 0.0, y: 0.0 }
+import ./samples { origin }
 
 fn all_points(view: View) -> List<(F32, F32)> {
   List.filled_by(view.pixel_count(), pixel => view.release_point(pixel)).map(p => (p.x, p.y))
