@@ -6,10 +6,10 @@ import ./model
 import ./plain { Bob }
 
 // A step is one long chain of operations, so this is several vectors, whose chains can overlap.
-const lane_count = 32
+pub const lane_count = 32
 
 // Frozen lanes get new swings after this many steps. Anything from 8 to 32 is about as fast.
-const burst_steps = 16
+pub const burst_steps = 16
 
 type Lane = Int where 0 <= it < lane_count
 

@@ -28,6 +28,19 @@ pub fn scattered(edit rng: random.Rng, count: Size, reach: F64) -> List<Point> {
   points
 }
 
+pub fn random_desk(
+  edit rng: random.Rng,
+  magnets: desk.MagnetCount,
+  max_friction: F64,
+  max_steps: Int,
+) -> Desk {
+  Desk(
+    scattered(edit rng, magnets, 1.5),
+    friction: F32(max_friction * rng.float()),
+    max_steps: u32(rng.below(max_steps)),
+  )
+}
+
 pub fn plain_outcomes(toy: Desk, starts: [Point]) -> List<Outcome> {
   starts.map(start => plain.swing(toy, start))
 }
