@@ -9,6 +9,7 @@ import ./poster { Poster, Tally }
 import ./strip
 import ./traces
 import ./view { View }
+import ./zoom_limit
 
 // That call replaces a file whole or not at all, so a run that fails leaves the old poster.
 claim never uses files except [io.save_or_print]
@@ -41,7 +42,7 @@ data Options {
     not key or png.Side.of(height + strip.height_for(width, height)) is not none,
     "--key would make the file over 1,000,000 pixels tall",
     key or title is none, "--title needs --key",
-    not View { width, height, center, zoom }.is_too_deep(),
+    not zoom_limit.is_too_deep(View { width, height, center, zoom }),
     "--zoom is too deep for this size and center"
 
 Options is cli.Cli {
@@ -54,7 +55,7 @@ Options is cli.Cli {
 }
 
 fn Options.poster(self) -> Poster {
-  claim if succeeds { result.view.has_distinct_points() }
+  claim if succeeds { zoom_limit.has_distinct_points(result.view) }
   claim if succeeds { (result.method is :one_at_a_time) == @plain }
   claim if succeeds { result.palette.hues.first_items(@colors.size) == @colors }
 

@@ -3,6 +3,7 @@ import ./desk { Point }
 import ./lettering { Font }
 import ./marks { Coat, Mark, Place, Shape }
 import ./palette { black_ink, cream_ink }
+import ./placing
 import ./traces { Label, Trace }
 import ./view { View }
 
@@ -32,7 +33,7 @@ pub fn of(
   var drawn = traced.map(swing => path_of(swing, view, is_on_dark))
   scale = scale_of(view)
   for index, magnet in reverse magnets {
-    center = view.place_of(magnet, 2.0 * disc_radius * scale) else continue
+    center = placing.place_of(view, magnet, 2.0 * disc_radius * scale) else continue
     drawn.push(disc_at(center, scale))
     drawn.push(number_at(center, index + 1, scale))
   }
@@ -72,10 +73,13 @@ fn route(swing: Trace, view: View) -> Shape {
   radius = max(ring_radius * scale_of(view), min_ring_radius)
   margin = 2.0 * radius
   var shape = Shape()
-  if view.place_of(swing.start, margin) is some(start) { shape.add_ring(start, radius) }
+  if placing.place_of(view, swing.start, margin) is some(start) { shape.add_ring(start, radius) }
   var before = swing.start
   for place in swing.path {
-    if view.line_between(before, place, margin) is some([from, to]) { shape.add_line(from, to) }
+    if placing.line_between(view, before, place, margin) is some([from, to]) {
+      shape.add_line(from, to)
+    }
+
     before = place
   }
 

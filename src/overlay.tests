@@ -2,7 +2,7 @@ import ./desk { Desk, Point }
 import ./samples { inks_of, origin, square }
 
 fn pixel_at(point: Point, view: View) -> Int? {
-  place = try view.place_of(point, -0.001)
+  place = try placing.place_of(view, point, -0.001)
   (try place.y.round().to_int()) * view.width + (try place.x.round().to_int())
 }
 

@@ -11,6 +11,7 @@ import ./strip { Entry, Row }
 import ./traces { Trace }
 import ./view { View }
 import ./weights
+import ./zoom_limit
 
 // This many pixels are worked out and then written, so memory doesn't grow with the poster.
 const usual_batch_size = 1 << 19
@@ -45,7 +46,7 @@ pub data Tally {
 // Passes the PNG to `write` in pieces.
 pub fn Poster.draw<E>(self, write: fn([u8]) fails E, batch_size: Size = usual_batch_size) -> Tally {
   require batch_size > 0
-  proved require @view.has_distinct_points()
+  proved require zoom_limit.has_distinct_points(@view)
 
   is_on_dark = @palette.hues[..@toy.magnets.size].any(hue => hue.is_dark())
   drawn = overlay.of(@view, @traced, if @has_key { @toy.magnets[..] } else { [] }, is_on_dark)
