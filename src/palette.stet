@@ -47,7 +47,7 @@ const deepest_fade_percent = 66
 pub const black_ink = stopped_ink + 1
 pub const cream_ink = stopped_ink + 2
 const black_hue = Hue { name: "black", rgb: [0, 0, 0] }
-const cream_hue = Hue { name: "cream", rgb: [255, 248, 220] }
+pub const cream_hue = Hue { name: "cream", rgb: [255, 248, 220] }
 
 // These mean something else on a poster, so no magnet may have them in any shade.
 const reserved_hues = [unsettled_hue, stopped_hue, black_hue, cream_hue]

@@ -48,8 +48,8 @@ pub fn Poster.draw<E>(self, write: fn([u8]) fails E, batch_size: Size = usual_ba
   require batch_size > 0
   proved require zoom_limit.has_distinct_points(@view)
 
-  is_on_dark = @palette.hues[..@toy.magnets.size].any(hue => hue.is_dark())
-  drawn = overlay.of(@view, @traced, if @has_key { @toy.magnets[..] } else { [] }, is_on_dark)
+  hues = @palette.hues[..@toy.magnets.size]
+  drawn = overlay.of(@view, hues, @traced, numbered: if @has_key { @toy.magnets[..] } else { [] })
   colors = if @has_key or @traced.size > 0 { @palette.marked_colors() } else { @palette.colors() }
   var tally = Tally {}, bytes = List<u8>()
   var stretches = List<png.Stretch>()  // Each batch uses their memory again.

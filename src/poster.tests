@@ -123,7 +123,7 @@ test "the strip goes below the picture, and no path or disc reaches it" {
   (bare, bare_tally) = read_back(Poster { ..plan, has_key: false, traced: [] })
   expect tally == bare_tally
 
-  over = inks_of(overlay.of(plan.view, plan.traced, toy.magnets), plan.view)
+  over = inks_of(overlay.of(plan.view, plan.palette.hues, plan.traced, toy.magnets), plan.view)
   var below = List.filled(512 * 170, palette.cream_ink)
   marks.draw(
     strip.lay_out(plan.view, "Where will the pendulum stop?", plan.key_rows(tally)),
@@ -157,7 +157,7 @@ test "marks change only the pixels that they cover, and no share" (
   expect tally == bare_tally
 
   var pixels = copy bare.pixels
-  for pixel, ink in inks_of(overlay.of(view, traced), view) {
+  for pixel, ink in inks_of(overlay.of(view, palette.usual.hues, traced, []), view) {
     if ink != 0 {
       pixels[pixel] = if ink == palette.black_ink { black } else { cream }
     }

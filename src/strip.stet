@@ -1,7 +1,8 @@
 // Lays out the strip that goes below the picture: a title, and rows of entries that shrink to fit.
 import ./lettering { Font }
 import ./marks { Mark, Place, Shape }
-import ./overlay
+import ./palette
+import ./pens { Pens }
 import ./traces { Label }
 import ./view { View }
 
@@ -42,6 +43,8 @@ pub fn lay_out(view: View, title: Title, rows: [Row]) -> List<Mark> {
   max_body_size = min(height / 21, max(heading.size * 3 / 4, easily_read_size))
   body = largest_font(max_body_size, font => fits(rows, font, room, room_below))
 
+  // The strip is cream whatever the magnets are, so its sample of swing A never needs an edge.
+  pens = Pens(view, over: [palette.cream_hue])
   var drawn: List<Mark> = [heading.write(title, margin, margin)]
   lines = wrapped(rows, body, room)
   pitch = room_below / lines.size
@@ -49,7 +52,7 @@ pub fn lay_out(view: View, title: Title, rows: [Row]) -> List<Mark> {
     line_top = top + i * pitch + (pitch - body.capital_height()) / 2
     var left = margin
     for entry in line {
-      drawn.append(entry.marks_at(left, line_top, body, overlay.scale_of(view)))
+      drawn.append(entry.marks_at(left, line_top, body, pens))
       left += (entry.width() + entry_gap) * body.advance()
     }
   }
@@ -96,7 +99,7 @@ fn Entry.indent(self) -> Int {
   if @sample is none { 0 } else { sample_width }
 }
 
-fn Entry.marks_at(self, left: Int, top: Int, font: Font, scale: F64) -> List<Mark> {
+fn Entry.marks_at(self, left: Int, top: Int, font: Font, pens: Pens) -> List<Mark> {
   words = font.write(@text, left + @indent() * font.advance(), top)
   sample = @sample else return [words]
 
@@ -104,8 +107,8 @@ fn Entry.marks_at(self, left: Int, top: Int, font: Font, scale: F64) -> List<Mar
   from = Place { x: F64(left) + half_height, y: F64(top) + half_height - 0.5 }
   to = Place { ..from, x: F64(left + font.width_of(sample_width - 1)) }
   coats = match sample {
-    :swatch(ink) => overlay.edged(ink, 0.85 * half_height, scale)
-    :line(label) => overlay.coats_of(label, scale, is_on_dark: false)
+    :swatch(ink) => pens.outlined(ink, 0.85 * half_height)
+    :line(label) => pens.swing(label)
   }
 
   [Mark { shape: Shape.line(from, to), coats }, words]
