@@ -5,8 +5,9 @@ import system
 import ./desk { Desk, Point }
 import ./palette { Hue, Palette }
 import ./png
-import ./poster { Poster, Tally }
+import ./poster { Poster }
 import ./strip
+import ./tally { Tally }
 import ./traces
 import ./view { View }
 import ./zoom_limit

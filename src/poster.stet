@@ -1,28 +1,22 @@
 // Turns a desk and a view of it into a PNG, and a legend of who won.
 import parallel
-import ./desk { Desk, Report }
+import ./desk { Desk }
+import ./jobs { Job }
 import ./marks { Mark }
 import ./overlay
+import ./paint { Method }
 import ./palette { Palette }
-import ./pipeline { Pipeline }
 import ./plain
 import ./png
 import ./strip { Entry, Row }
+import ./tally { Tally }
 import ./traces { Trace }
 import ./view { View }
 import ./weights
 import ./zoom_limit
 
 // This many pixels are worked out and then written, so memory doesn't grow with the poster.
-const usual_batch_size = 1 << 19
-
-// A core takes one job of pixels at a time. Lanes go idle at the end of a job, and cores at the end
-// of a batch. So the jobs start large and shrink, each taking this share of what's left.
-const job_share = 8
-const min_job_size = 1024
-const max_job_size = 32768
-
-pub type Method = side_by_side | one_at_a_time
+pub const usual_batch_size = 1 << 19
 
 pub data Poster {
   toy: Desk,
@@ -33,15 +27,6 @@ pub data Poster {
   title: strip.Title = strip.usual_title,
   palette: Palette = palette.usual,
 } where toy.magnets.size <= palette.hues.size
-
-data Job { first: Int, size: Size }
-
-// How many pixels each magnet won, and how many none did.
-pub data Tally {
-  won: [Int; desk.max_magnets] = [0; desk.max_magnets],
-  stopped: Int = 0,
-  unsettled: Int = 0,
-}
 
 // Passes the PNG to `write` in pieces.
 pub fn Poster.draw<E>(self, write: fn([u8]) fails E, batch_size: Size = usual_batch_size) -> Tally {
@@ -56,12 +41,15 @@ pub fn Poster.draw<E>(self, write: fn([u8]) fails E, batch_size: Size = usual_ba
   var writer = png.start(@view.width, @view.height + @strip_height(), colors, edit bytes)
   write(bytes)
   for first in 0..@view.pixel_count() by batch_size {
-    jobs = jobs_of(first, min(first + batch_size, @view.pixel_count()), @view.width)
-    stretches.grow_to(jobs.size, png.Stretch.new())
-    var tallies = List.filled(jobs.size, Tally {})
-    parallel.each_index(jobs.size, k => { tallies[k] = @run(jobs[k], drawn, edit stretches[k]) })
+    batch = jobs.between(first, min(first + batch_size, @view.pixel_count()), @view.width)
+    stretches.grow_to(batch.size, png.Stretch.new())
+    var tallies = List.filled(batch.size, Tally {})
+    parallel.each_index(batch.size, k => {
+      tallies[k] = @compress_job(batch[k], drawn, edit stretches[k])
+    })
+
     for counts in tallies { tally.add(counts) }
-    writer.add(stretches[..jobs.size], write)
+    writer.add(stretches[..batch.size], write)
   }
 
   if @has_key { @add_strip(tally, batch_size, edit writer, write) }
@@ -94,173 +82,40 @@ fn Poster.add_strip<E>(
   }
 }
 
-fn jobs_of(start: Int, end: Int, width: png.Side) -> List<Job> {
-  proved require 0 <= start <= end
-  claim cover(result, start, end)
-
-  var jobs = List<Job>(), first = start
-  while first < end {
-    var size = ((end - first) / job_share).clamp(min_job_size, max_job_size)
-
-    // A job compresses only its whole rows, so it stops at the end of one if it can.
-    if size >= width { size -= (first + size) % width }
-    size = min(size, end - first)
-    jobs.push(Job { first, size })
-    first += size
-  }
-
-  jobs
-}
-
-// The jobs go from `start` to `end` with no gap or overlap, and each fits in a core's buffer.
-spec fn cover(jobs: [Job], start: Int, end: Int) -> Bool {
-  (jobs.first()?.first else end) == start and every i, job in jobs {
-    0 < job.size <= max_job_size and job.first + job.size == (jobs.get(i + 1)?.first else end)
-  }
-}
-
-fn Poster.run(self, job: Job, drawn: [Mark], edit stretch: png.Stretch) -> Tally {
+// All that a core does with a job: it works out the pixels, and compresses them into `stretch`.
+fn Poster.compress_job(self, job: Job, drawn: [Mark], edit stretch: png.Stretch) -> Tally {
   proved require overlay.is_black_and_cream(drawn)
 
   // The two make the same pixels, so no test would see the wrong one being used.
-  claim if @method is :one_at_a_time { paint_side_by_side never called }
-  claim if @method is :side_by_side { paint_plainly never called }
+  claim if @method is :one_at_a_time { paint.side_by_side never called }
+  claim if @method is :side_by_side { paint.plainly never called }
 
-  var room = [u8(0); max_job_size]
+  var room = [u8(0); jobs.max_size]
   edit inks = room[..job.size]
-  tally = @paint_and_mark(job.first, drawn, edit inks)
+  tally = @fill_pixels(job.first, drawn, edit inks)
   stretch.set(@view.width, job.first, inks)
   tally
 }
 
-fn Poster.paint_and_mark(self, first: Int, drawn: [Mark], edit inks: [u8]) -> Tally {
+// Fills `inks` with the pixels from `first` on as they are in the file, which is with their marks.
+fn Poster.fill_pixels(self, first: Int, drawn: [Mark], edit inks: [u8]) -> Tally {
   proved require overlay.is_black_and_cream(drawn)
   claim if weights.are_exact() {
     every i, ink in inks {
-      ink == palette.ink(outcome_at(@toy, @view, first + i), @toy.friction)
+      ink == palette.ink(paint.outcome_at(@toy, @view, first + i), @toy.friction)
         or (drawn.size > 0 and (ink == palette.black_ink or ink == palette.cream_ink))
     }
   }
 
-  @paint(first, edit inks)
+  paint.by_method(@method, @toy, @view, first, edit inks)
   tally = Tally.of(inks, @toy.magnets.size)  // Swings count even if they're then covered.
   marks.draw(drawn, @view.width, first, edit inks)
   tally
 }
 
-// Fills `inks` with the pixels from `first` on.
-fn Poster.paint(self, first: Int, edit inks: [u8]) {
-  claim if weights.are_exact() { are_right(inks, @toy, @view, first) }
-
-  match @method {
-    :side_by_side => paint_side_by_side(@toy, @view, first, edit inks)
-    :one_at_a_time => paint_plainly(@toy, @view, first, edit inks)
-  }
-}
-
-fn paint_plainly(toy: Desk, view: View, first: Int, edit inks: [u8]) {
-  require 0 <= first < view.pixel_count(), inks.size <= view.pixel_count() - first
-  claim are_right(inks, toy, view, first)
-
-  for i, edit ink in inks {
-    ink = palette.ink(plain.swing(toy, view.release_point(first + i)), toy.friction)
-  }
-}
-
-simd fn paint_side_by_side(toy: Desk, view: View, first: Int, edit inks: [u8]) {
-  require 0 <= first < view.pixel_count(), inks.size <= view.pixel_count() - first
-  claim if weights.are_exact() { are_right(inks, toy, view, first) }
-
-  // This has no condition, and also says that the call returns.
-  tested claim same as paint_plainly
-
-  var scan = view.scan_from(first), swings = Pipeline(toy), reports = List<Report>()
-  var released: Size = 0
-  while released < inks.size {
-    invariant scan.is_at(view, first + released) and identical(swings.toy(), toy)
-
-    // Each pixel is right or still owed.
-    invariant is_painting(swings, [], inks, toy, view, first, released)
-
-    // At the end nothing is owed.
-    invariant if released >= inks.size {
-      every report: Report { swings.owes(report) == 0 }
-    }
-
-    end = min(released + pipeline.queue_size, inks.size)
-    for index in released..end {
-      invariant scan.is_at(view, first + index) and identical(swings.toy(), toy)
-      invariant is_painting(swings, [], inks, toy, view, first, index)
-
-      swings.release(index, scan.next())
-    }
-
-    released = end
-    reports.clear()
-    if released < inks.size { swings.run(edit reports) } else { swings.finish(edit reports) }
-    for done, report in reports {
-      invariant is_painting(swings, reports[done..], inks, toy, view, first, released)
-
-      inks[report.index] = palette.ink(report.outcome, toy.friction)
-    }
-  }
-}
-
-// Each of these pixels, from `first` on, has the ink of its own swing in the plain version.
-spec fn are_right(inks: [u8], toy: Desk, view: View, first: Int) -> Bool {
-  every i in 0..inks.size {
-    inks[i] == palette.ink(outcome_at(toy, view, first + i), toy.friction)
-  }
-}
-
-spec fn outcome_at(toy: Desk, view: View, pixel: Int) -> desk.Outcome {
-  if 0 <= pixel < view.pixel_count() {
-    plain.swing(toy, view.release_point(pixel))
-  } else {
-    :unsettled
-  }
-}
-
 // The claims about colors in src/palette.stet require this, so they hold for every poster.
 pub proof fn every_swing_has_a_hue(poster: Poster, start: desk.Point) {
   claim poster.palette.covers(plain.swing(poster.toy, start))
-}
-
-// Each report that's still to come is right, and each released pixel is right or has one to come.
-spec fn is_painting(
-  swings: Pipeline,
-  reports: [Report],
-  inks: [u8],
-  toy: Desk,
-  view: View,
-  first: Int,
-  released: Size,
-) -> Bool {
-  if weights.are_exact() {
-    (every report: Report {
-      if swings.owes(report) + reports.count_of(report) > 0 {
-        report.outcome == outcome_at(toy, view, first + report.index)
-      }
-    })
-      and every index in 0..released {
-        due = Report { index, outcome: outcome_at(toy, view, first + index) }
-        swings.owes(due) + reports.count_of(due) > 0
-          or inks.get(index) == palette.ink(due.outcome, toy.friction)
-      }
-  }
-}
-
-fn Tally.of(inks: [u8], magnets: desk.MagnetCount) -> Tally {
-  var won = [0; desk.max_magnets]
-  for magnet in 0..magnets { won[magnet] = palette.count_won(inks, magnet) }
-  stopped = palette.count_stopped(inks)
-  Tally { won, stopped, unsettled: inks.size - won.sum() - stopped }
-}
-
-fn Tally.add(edit self, other: Tally) {
-  for magnet, won in other.won { @won[magnet] += won }
-  @stopped += other.stopped
-  @unsettled += other.unsettled
 }
 
 // A line for each color, with the share of the poster that it covers, and one for each trace.

@@ -56,21 +56,10 @@ test "each pixel is its own swing's color, however the work is cut up" (
 test "pixels keep their places across several jobs" {
   toy = Desk(desk.ring(5), friction: 0.2, max_steps: 8)
   frame = View { width: 75, height: 60, center: origin, zoom: 2.5 }
-  expect jobs_of(0, frame.pixel_count(), frame.width).size > 2
+  expect jobs.between(0, frame.pixel_count(), frame.width).size > 2
   for pixel, color in pixels_of(Poster { toy, view: frame, method: :side_by_side }) {
     expect color == colors[palette.ink(plain.swing(toy, frame.release_point(pixel)), 0.2)]
   }
-}
-
-test "jobs cover their batch in order, with no gaps" (start: u32, size: u32, width: png.Side) {
-  end = Int(start) + size % usual_batch_size
-  var covered = Int(start)
-  for job in jobs_of(start, end, width) {
-    expect job.first == covered and 0 < job.size <= max_job_size
-    covered += job.size
-  }
-
-  expect covered == end
 }
 
 test "the key gives the shares, the traces and the settings" {
