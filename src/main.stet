@@ -86,6 +86,6 @@ fn main() -> u8 {
     return io.report(1, "magnet-poster: {e}")
   }
 
-  io.print_error(plan.legend(tally))
+  io.print_error(plan.legend(tally).text())
   0
 }

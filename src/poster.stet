@@ -1,14 +1,15 @@
-// Turns a desk and a view of it into a PNG, and a legend of who won.
+// Puts a poster together as a PNG: its picture, the marks on that, and any strip below.
 import parallel
 import ./desk { Desk }
 import ./jobs { Job }
+import ./legend { Legend }
 import ./marks { Mark }
 import ./overlay
 import ./paint { Method }
 import ./palette { Palette }
 import ./plain
 import ./png
-import ./strip { Entry, Row }
+import ./strip
 import ./tally { Tally }
 import ./traces { Trace }
 import ./view { View }
@@ -59,6 +60,11 @@ pub fn Poster.draw<E>(self, write: fn([u8]) fails E, batch_size: Size = usual_ba
   tally
 }
 
+// What to say about the poster, once `draw` has counted it.
+pub fn Poster.legend(self, tally: Tally) -> Legend {
+  Legend { toy: @toy, view: @view, palette: @palette, traced: @traced, tally }
+}
+
 fn Poster.strip_height(self) -> Int {
   if @has_key { strip.height_for(@view.width, @view.height) } else { 0 }
 }
@@ -71,7 +77,7 @@ fn Poster.add_strip<E>(
   edit writer: png.Writer,
   write: fn([u8]) fails E,
 ) {
-  drawn = strip.lay_out(@view, @title, @key_rows(tally))
+  drawn = strip.lay_out(@view, @title, @legend(tally).strip_rows())
   size = @view.width * @strip_height()
   var stretches = [png.Stretch.new()]
   for first in 0..size by batch_size {
@@ -117,86 +123,3 @@ fn Poster.fill_pixels(self, first: Int, drawn: [Mark], edit inks: [u8]) -> Tally
 pub proof fn every_swing_has_a_hue(poster: Poster, start: desk.Point) {
   claim poster.palette.covers(plain.swing(poster.toy, start))
 }
-
-// A line for each color, with the share of the poster that it covers, and one for each trace.
-pub fn Poster.legend(self, tally: Tally) -> Text {
-  var lines = List<Text>()
-  for index, magnet in @toy.magnets {
-    meaning = "magnet at {coordinate(magnet.x)}, {coordinate(magnet.y)}"
-    lines.push(@legend_line(@palette.hues[index], tally.won[index], meaning))
-  }
-
-  lines.push(@legend_line(palette.stopped_hue, tally.stopped, stopped_meaning))
-  lines.push(@legend_line(palette.unsettled_hue, tally.unsettled, @unsettled_meaning()))
-  for swing in @traced {
-    lines.push("swing {swing.label.letter}: {@ending(swing.outcome)}")
-  }
-
-  lines.join("\n")
-}
-
-fn Poster.ending(self, outcome: desk.Outcome) -> Text {
-  match outcome {
-    :settled(magnet, steps) => "{@palette.hues[magnet].name} after {step_count(steps)}"
-    :stopped => "{palette.stopped_hue.name}, {stopped_meaning}"
-    :unsettled => "{palette.unsettled_hue.name}, {@unsettled_meaning()}"
-  }
-}
-
-const stopped_meaning = "stopped away from every magnet"
-
-fn Poster.unsettled_meaning(self) -> Text { "not settled after {step_count(@toy.max_steps)}" }
-
-fn step_count(steps: Int) -> Text { steps.with_noun("step", "steps") }
-
-fn Poster.legend_line(self, hue: palette.Hue, pixels: Int, meaning: Str) -> Text {
-  "{hue.name.pad_end(6)} {@share(pixels).pad_start(7)}  {meaning}"
-}
-
-fn Poster.share(self, pixels: Int) -> Text {
-  percent = 100.0 * F64(pixels) / F64(@view.pixel_count())
-  "{percent.to_fixed(2)}%"
-}
-
-// What the strip says below its title.
-fn Poster.key_rows(self, tally: Tally) -> List<Row> {
-  winners = List.filled_by(@toy.magnets.size, magnet => {
-    @swatch(:settled(magnet, 0), "Magnet {magnet + 1}: {@share(tally.won[magnet]).pad_start(6)}")
-  })
-
-  var others = Row()
-  if tally.stopped > 0 {
-    others.push(@swatch(:stopped, "{stopped_meaning}: {@share(tally.stopped)}"))
-  }
-
-  if tally.unsettled > 0 {
-    others.push(@swatch(:unsettled, "{@unsettled_meaning()}: {@share(tally.unsettled)}"))
-  }
-
-  swings = @traced.map(swing => Entry {
-    sample: :line(swing.label),
-    text: "Swing {swing.label.letter} from {swing.start.x}, {swing.start.y}",
-  })
-
-  settings = [
-    "Friction {@toy.friction}",
-    "Steps {Int(@toy.max_steps).with_commas()}",
-    "Center {@view.center.x}, {@view.center.y}",
-    "Zoom {@view.zoom}",
-  ]
-  [
-    [Entry { text: "Each point is colored by where a pendulum released" }],
-    [Entry { text: "there stops, and longer swings are darker." }],
-    winners,
-    others,
-    swings,
-    settings.map(text => Entry { text }),
-  ]
-}
-
-fn Poster.swatch(self, outcome: desk.Outcome, text: Str) -> Entry {
-  Entry { sample: :swatch(palette.ink(outcome, @toy.friction)), text }
-}
-
-// Adding 0 turns a rounded -0 into 0.
-fn coordinate(value: F32) -> Text { (value.round_to(2) + 0.0).to_fixed(2) }

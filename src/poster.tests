@@ -21,17 +21,6 @@ fn read_back(plan: Poster, batch_size: Size = usual_batch_size) -> (Picture, Tal
 
 fn pixels_of(plan: Poster) -> List<[u8; 3]> { read_back(plan).0.pixels }
 
-fn keyed(toy: Desk, side: Int = 512) -> Poster {
-  frame = View {
-    width: side,
-    height: side,
-    center: Point { x: 0.125, y: -1.0001 },
-    zoom: 0.987654321,
-  }
-
-  Poster { toy, view: frame, method: :side_by_side, has_key: true }
-}
-
 test "each pixel is its own swing's color, however the work is cut up" (
   width: Tiny,
   height: Tiny,
@@ -62,52 +51,17 @@ test "pixels keep their places across several jobs" {
   }
 }
 
-test "the key gives the shares, the traces and the settings" {
-  toy = samples.usual
-  traced: List<Trace> = [
-    traces.follow(toy, :a, Point { x: 1.0, y: 1.0 }),
-    traces.follow(toy, :b, Point { x: 1.001, y: -1.0 }),
-  ]
-  tally = Tally { won: [500_000, 0, 250_000, 0, 0, 0, 0, 0], stopped: 1, unsettled: 249_999 }
-  entries = Poster { ..keyed(toy, 1000), traced }.key_rows(tally)[2..].flat_map(row => row)
-  expect entries == [
-    Entry { sample: :swatch(1), text: "Magnet 1: 50.00%" },
-    Entry { sample: :swatch(32), text: "Magnet 2:  0.00%" },
-    Entry { sample: :swatch(63), text: "Magnet 3: 25.00%" },
-    Entry { sample: :swatch(249), text: "stopped away from every magnet: 0.00%" },
-    Entry { sample: :swatch(0), text: "not settled after 2,000 steps: 25.00%" },
-    Entry { sample: :line(:a), text: "Swing A from 1, 1" },
-    Entry { sample: :line(:b), text: "Swing B from 1.001, -1" },
-    Entry { text: "Friction 0.2" },
-    Entry { text: "Steps 2,000" },
-    Entry { text: "Center 0.125, -1.0001" },
-    Entry { text: "Zoom 0.987654321" },
-  ]
-}
-
-test "the key leaves out gray or white if no swing has it" {
-  tally = Tally { stopped: each(0, 1), unsettled: each(0, 1) }
-  shown =
-    keyed(samples.usual).key_rows(tally).flat_map(row => row.filter_map(entry => entry.sample))
-  expect shown.has(:swatch(249)) == (tally.stopped == 1)
-  expect shown.has(:swatch(0)) == (tally.unsettled == 1)
-}
-
-test "the longest key fits on the smallest strips" {
-  far = Point { x: -1e20, y: -1e20 }  // No F32 takes more characters to write.
-  toy = Desk(desk.ring(8), friction: 1e20, max_steps: u32.max_value())
-  traced = traces.Label.all.map(label => traces.follow(toy.with_limit(0), label, far))
-  side = each(512, 513, 528, 540, 576)
-  frame = View { width: side, height: side, center: far, zoom: 1.2345678901234567e-6 }
-  tally = Tally { won: [side * side; 8], stopped: side * side, unsettled: side * side }
-  rows = Poster { ..keyed(toy), view: frame, traced }.key_rows(tally)
-  samples.expect_apart(strip.lay_out(frame, "_".repeat(each(1, 60)), rows), side, side / 3)
-}
-
 test "the strip goes below the picture, and no path or disc reaches it" {
   // The second magnet is on the bottom edge, and the path goes over that edge.
   toy = Desk([origin, Point { x: 1.0, y: -4.04 }], friction: 0.2, max_steps: 9)
-  plan = Poster { ..keyed(toy), traced: [traces.follow(toy, :a, Point { x: 0.0, y: -4.1 })] }
+  plan = Poster {
+    toy,
+    view: samples.off_center(512),
+    method: :side_by_side,
+    traced: [traces.follow(toy, :a, Point { x: 0.0, y: -4.1 })],
+    has_key: true,
+  }
+
   (picture, tally) = read_back(plan, 9999)
   (bare, bare_tally) = read_back(Poster { ..plan, has_key: false, traced: [] })
   expect tally == bare_tally
@@ -115,7 +69,7 @@ test "the strip goes below the picture, and no path or disc reaches it" {
   over = inks_of(overlay.of(plan.view, plan.palette.hues, plan.traced, toy.magnets), plan.view)
   var below = List.filled(512 * 170, palette.cream_ink)
   marks.draw(
-    strip.lay_out(plan.view, "Where will the pendulum stop?", plan.key_rows(tally)),
+    strip.lay_out(plan.view, "Where will the pendulum stop?", plan.legend(tally).strip_rows()),
     512,
     0,
     edit below,

@@ -16,6 +16,10 @@ pub fn square(side: Int, zoom: F64 = 1.0) -> View {
   View { width: side, height: side, center: origin, zoom }
 }
 
+pub fn off_center(side: Int) -> View {
+  View { width: side, height: side, center: at(0.125, -1.0001), zoom: 0.987654321 }
+}
+
 pub fn scattered(edit rng: random.Rng, count: Size, reach: F64) -> List<Point> {
   var points = List<Point>()
   for _ in 0..count {
