@@ -24,7 +24,7 @@ data Options {
   height: png.Side = 512,  // in pixels
   magnets: desk.MagnetCount?,  // how many magnets to put in a ring of radius 1 (3 by default)
   placed: List<Point>,  // put a magnet here, in place of the ring; give it once for each
-  colors: List<Hue>,  // the next magnet's color, such as 0072b2, starting with magnet 1
+  hues: List<Hue>,  // the next magnet's color, such as 0072b2, starting with magnet 1
   friction: desk.Friction = 0.2,  // less of it makes a wilder poster, and needs more steps
   steps: u32 = 2000,  // how many steps a swing may take to settle
   center: Point = Point { x: 0.0, y: 0.0 },  // the point in the middle of the poster
@@ -42,43 +42,50 @@ data Options {
     "--key needs a width and a height of at least 512",
     not key or png.Side.of(height + strip.height_for(width, height)) is not none,
     "--key would make the file over 1,000,000 pixels tall",
-    key or title is none, "--title needs --key",
-    not zoom_limit.is_too_deep(View { width, height, center, zoom }),
-    "--zoom is too deep for this size and center"
+    key or title is none, "--title needs --key"
 
 Options is cli.Cli {
   out as "OUT",
   placed as "--magnet X,Y",
-  colors as "--color RRGGBB",
+  hues as "--color RRGGBB",
   center as "--center X,Y",
   traced as "--trace X,Y",
   title as "--title TEXT"
 }
 
+type ZoomTooDeep {}
+
 fn Options.poster(self) -> Poster {
   claim if succeeds { zoom_limit.has_distinct_points(result.view) }
   claim if succeeds { (result.method is :one_at_a_time) == @plain }
-  claim if succeeds { result.palette.hues.first_items(@colors.size) == @colors }
+  claim if succeeds { result.palette.hues.first_items(@hues.size) == @hues }
+
+  view = View { width: @width, height: @height, center: @center, zoom: @zoom }
+  if zoom_limit.is_too_deep(view) { fail ZoomTooDeep {} }
 
   magnets: desk.Magnets = if @placed.is_empty() { desk.ring(@magnets else 3) } else { @placed }
-  colors = Palette(@colors, magnets.size)
+  palette = Palette(@hues, magnets.size)
   toy = Desk(magnets, friction: @friction, max_steps: @steps)
   traced = List.filled_by(@traced.size, i => traces.follow(toy, traces.Label.all[i], @traced[i]))
   Poster {
     toy,
-    view: View { width: @width, height: @height, center: @center, zoom: @zoom },
+    view,
     method: if @plain { :one_at_a_time } else { :side_by_side },
     traced,
-    has_key: @key,
-    title: @title else strip.usual_title,
-    palette: colors,
+    key_title: if @key { @title else strip.usual_title } else { none },
+    palette,
   }
 }
 
 fn main() -> u8 {
   options = cli.read<Options>("magnet-poster") catch e { return cli.report(e) }
   plan = options.poster() catch e {
-    return cli.report(cli.invalid("magnet-poster", system.unquoted_line("--color {e}")))
+    reason: LogLine = match e {
+      ZoomTooDeep(_) => "--zoom is too deep for this size and center"
+      palette.Refusal(refusal) => system.unquoted_line("--color {refusal}")
+    }
+
+    return cli.report(cli.invalid("magnet-poster", reason))
   }
 
   var tally = Tally {}

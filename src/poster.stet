@@ -24,23 +24,65 @@ pub data Poster {
   view: View,
   method: Method,
   traced: List<Trace> = [],
-  has_key: Bool = false,
-  title: strip.Title = strip.usual_title,
+  key_title: strip.Title? = none,  // A poster has a key just when it has a title for it.
   palette: Palette = palette.usual,
 } where toy.magnets.size <= palette.hues.size
+
+// What has to be known before the first pixel. The height is the file's, with any strip.
+data Layout { height: Int, colors: List<[u8; 3]>, drawn: List<Mark> }
 
 // Passes the PNG to `write` in pieces.
 pub fn Poster.draw<E>(self, write: fn([u8]) fails E, batch_size: Size = usual_batch_size) -> Tally {
   require batch_size > 0
   proved require zoom_limit.has_distinct_points(@view)
 
-  hues = @palette.hues[..@toy.magnets.size]
-  drawn = overlay.of(@view, hues, @traced, numbered: if @has_key { @toy.magnets[..] } else { [] })
-  colors = if @has_key or @traced.size > 0 { @palette.marked_colors() } else { @palette.colors() }
-  var tally = Tally {}, bytes = List<u8>()
-  var stretches = List<png.Stretch>()  // Each batch uses their memory again.
-  var writer = png.start(@view.width, @view.height + @strip_height(), colors, edit bytes)
+  layout = @layout()
+  var bytes = List<u8>()
+  var writer = png.start(@view.width, layout.height, layout.colors, edit bytes)
   write(bytes)
+  tally = @add_picture(layout.drawn, batch_size, edit writer, write)
+  if @key_title is some(title) { @add_strip(title, tally, batch_size, edit writer, write) }
+  bytes.clear()
+  writer.finish(edit bytes)
+  write(bytes)
+  tally
+}
+
+// What to say about the poster, once `draw` has counted it.
+pub fn Poster.legend(self, tally: Tally) -> Legend {
+  Legend { toy: @toy, view: @view, palette: @palette, traced: @traced, tally }
+}
+
+fn Poster.layout(self) -> Layout {
+  claim overlay.is_black_and_cream(result.drawn)
+
+  hues = @palette.hues[..@toy.magnets.size]
+  if @key_title is none {
+    return Layout {
+      height: @view.height,
+      colors: if @traced.is_empty() { @palette.colors() } else { @palette.marked_colors() },
+      drawn: overlay.of(@view, hues, @traced, numbered: []),
+    }
+  }
+
+  Layout {
+    height: @view.height + strip.height_for(@view.width, @view.height),
+    colors: @palette.marked_colors(),
+    drawn: overlay.of(@view, hues, @traced, numbered: @toy.magnets),
+  }
+}
+
+fn Poster.add_picture<E>(
+  self,
+  drawn: [Mark],
+  batch_size: Size,
+  edit writer: png.Writer,
+  write: fn([u8]) fails E,
+) -> Tally {
+  proved require overlay.is_black_and_cream(drawn)
+
+  var tally = Tally {}
+  var stretches = List<png.Stretch>()  // Each batch uses their memory again.
   for first in 0..@view.pixel_count() by batch_size {
     batch = jobs.between(first, min(first + batch_size, @view.pixel_count()), @view.width)
     stretches.grow_to(batch.size, png.Stretch.new())
@@ -53,39 +95,7 @@ pub fn Poster.draw<E>(self, write: fn([u8]) fails E, batch_size: Size = usual_ba
     writer.add(stretches[..batch.size], write)
   }
 
-  if @has_key { @add_strip(tally, batch_size, edit writer, write) }
-  bytes.clear()
-  writer.finish(edit bytes)
-  write(bytes)
   tally
-}
-
-// What to say about the poster, once `draw` has counted it.
-pub fn Poster.legend(self, tally: Tally) -> Legend {
-  Legend { toy: @toy, view: @view, palette: @palette, traced: @traced, tally }
-}
-
-fn Poster.strip_height(self) -> Int {
-  if @has_key { strip.height_for(@view.width, @view.height) } else { 0 }
-}
-
-// The strip comes last in the file, so by now the shares are known.
-fn Poster.add_strip<E>(
-  self,
-  tally: Tally,
-  batch_size: Size,
-  edit writer: png.Writer,
-  write: fn([u8]) fails E,
-) {
-  drawn = strip.lay_out(@view, @title, @legend(tally).strip_rows())
-  size = @view.width * @strip_height()
-  var stretches = [png.Stretch.new()]
-  for first in 0..size by batch_size {
-    var inks = List.filled(min(batch_size, size - first), palette.cream_ink)
-    marks.draw(drawn, @view.width, first, edit inks)
-    stretches[0].set(@view.width, @view.pixel_count() + first, inks)
-    writer.add(stretches, write)
-  }
 }
 
 // All that a core does with a job: it works out the pixels, and compresses them into `stretch`.
@@ -117,6 +127,26 @@ fn Poster.fill_pixels(self, first: Int, drawn: [Mark], edit inks: [u8]) -> Tally
   tally = Tally.of(inks, @toy.magnets.size)  // Swings count even if they're then covered.
   marks.draw(drawn, @view.width, first, edit inks)
   tally
+}
+
+// The strip comes last in the file, so by now the shares are known.
+fn Poster.add_strip<E>(
+  self,
+  title: strip.Title,
+  tally: Tally,
+  batch_size: Size,
+  edit writer: png.Writer,
+  write: fn([u8]) fails E,
+) {
+  drawn = strip.lay_out(@view, title, @legend(tally).strip_rows())
+  size = @view.width * strip.height_for(@view.width, @view.height)
+  var stretches = [png.Stretch.new()]
+  for first in 0..size by batch_size {
+    var inks = List.filled(min(batch_size, size - first), palette.cream_ink)
+    marks.draw(drawn, @view.width, first, edit inks)
+    stretches[0].set(@view.width, @view.pixel_count() + first, inks)
+    writer.add(stretches, write)
+  }
 }
 
 // The claims about colors in src/palette.stet require this, so they hold for every poster.

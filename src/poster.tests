@@ -59,11 +59,11 @@ test "the strip goes below the picture, and no path or disc reaches it" {
     view: samples.off_center(512),
     method: :side_by_side,
     traced: [traces.follow(toy, :a, Point { x: 0.0, y: -4.1 })],
-    has_key: true,
+    key_title: strip.usual_title,
   }
 
   (picture, tally) = read_back(plan, 9999)
-  (bare, bare_tally) = read_back(Poster { ..plan, has_key: false, traced: [] })
+  (bare, bare_tally) = read_back(Poster { ..plan, key_title: none, traced: [] })
   expect tally == bare_tally
 
   over = inks_of(overlay.of(plan.view, plan.palette.hues, plan.traced, toy.magnets), plan.view)
