@@ -165,7 +165,7 @@ inline fn Row.replace(
       every k in 0..row_size { has_bit32(left, k) or @due[k] is none }
     }
 
-    proof lanes.lowest_bit(left)
+    proof lowest_bit(left)
     k = left.trailing_zeros()
     left &= left - 1
     @replace_lane(k, edit waiting, edit endings, toy)

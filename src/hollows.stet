@@ -39,13 +39,20 @@ const trusted_depth = 0.85
 
 pub data Spot { x: F64, y: F64 }
 
-// The ground rises all the way from the bottom to this radius, so the bob can rest nowhere else
-// inside it. With less energy than `rim`, it can't get out.
+// In a hollow that has been measured, the ground rises all the way from the bottom to `radius`, so
+// the bob can rest nowhere else inside it. With less energy than `rim`, it can't get out.
+//
+// A ring's hollows are never measured, since there a bob that's slow and close never leaves. They
+// have `max_radius`, wherever the ground stops rising, and `no_rim`.
 pub data Hollow { magnet: MagnetIndex, bottom: Spot, radius: F64, rim: F64 }
+
+const no_rim = F64.infinity()
 
 pub inline fn Hollow.traps(self, bob: Bob, magnets: Magnets) -> Bool {
   spot = Spot { x: bob.x, y: bob.y }
-  @surrounds(spot) and (@rim == F64.infinity() or energy(bob, magnets) < @rim)
+
+  // Any energy is below `no_rim`, so testing for that saves working the energy out.
+  @surrounds(spot) and (@rim == no_rim or energy(bob, magnets) < @rim)
 }
 
 inline fn Hollow.surrounds(self, spot: Spot) -> Bool {
@@ -75,7 +82,7 @@ pub fn survey(magnets: Magnets) -> List<Hollow> {
 
     // On a ring, no bob that's slow and close ever leaves. On the ring of 8 it may have a little
     // more energy than the pass to the next magnet needs, but only by swinging across that way out.
-    (radius, rim) = if is_ring { (max_radius, F64.infinity()) } else { measure(bottom, magnets) }
+    (radius, rim) = if is_ring { (max_radius, no_rim) } else { measure(bottom, magnets) }
     if radius > 0.0 { found.push(Hollow { magnet, bottom, radius, rim }) }
   }
 

@@ -243,12 +243,3 @@ spec fn Lanes.keeps_track(
       if swing_in[k] is some(i) { i < loaded and @fate(k, toy) == swings[i].due(toy).outcome }
     }
 }
-
-// What a loop over a mask's bits does in each pass.
-pub proof fn lowest_bit(mask: u32) {
-  require mask != 0
-  claim has_bit32(mask, mask.trailing_zeros())
-  claim every k in 0..32 {
-    has_bit32(mask & (mask - 1), k) == (has_bit32(mask, k) and k != mask.trailing_zeros())
-  }
-}

@@ -1,6 +1,7 @@
-// The poster's colors. An ink is a position in `colors`: 0 is for a swing that never settled, and
-// each magnet then has a run of shades, from bright for a short swing to dark for a long one. The
-// last is for a swing that stopped away from every magnet.
+// The poster's colors. An ink is a position in `Palette.marked_colors`. The first is for a swing
+// that never settled, and each magnet then has a run of shades, from bright for a short swing to
+// dark for a long one. After those come the ink for a swing that stopped away from every magnet,
+// and the marks' black and cream.
 import codec
 import ./desk { Friction, MagnetCount, MagnetIndex, Outcome }
 
@@ -37,6 +38,7 @@ const usual_hues: [Hue; desk.max_magnets] = [
 ]
 
 const shades = 31  // The most that lets an ink fit in a byte.
+const unsettled_ink: u8 = 0
 const stopped_ink = u8(1 + desk.max_magnets * shades)
 
 // Long swings fade toward this, though not so far that their hue is in doubt.
@@ -157,7 +159,7 @@ pub fn ink(outcome: Outcome, friction: Friction) -> u8 {
   claim never panics
 
   if outcome is :stopped { return stopped_ink }
-  :settled(magnet, steps) = outcome else return 0
+  :settled(magnet, steps) = outcome else return unsettled_ink
 
   // With light friction, a swing's energy decays by a factor of e in 1 / friction seconds, which is
   // the unit here. It mustn't be scaled by the poster's other swings, or a pixel would depend on

@@ -6,8 +6,10 @@ import ./model { gap_squared, pull_of, reach_squared }
 import ./plain { Bob }
 import ./weights
 
-// The most steps that a lane takes after it was last found to be in range.
-pub const max_age = 19
+// The most steps that a lane takes after it was last found to be in range, which is 17 + 2. It
+// takes burst_steps until its row's next test. If it fails that one, it goes on for another burst
+// before it's taken out, and takes a step for each row_count of those ticks.
+pub const max_age = carousel.burst_steps + carousel.burst_steps / carousel.row_count
 
 pub spec data Seat { bob: Bob, moves: u32, steps_left: u32 }
 

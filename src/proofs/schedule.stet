@@ -245,3 +245,12 @@ pub proof fn owes_nothing_when_empty(bobs: Carousel) {
   require bobs.has_empty_rows(row_count)
   claim every report: Report { bobs.owes(report) == 0 }
 }
+
+// What the loop over a mask's bits in `Row.replace` does in each pass.
+proof fn lowest_bit(mask: u32) {
+  require mask != 0
+  claim has_bit32(mask, mask.trailing_zeros())
+  claim every k in 0..32 {
+    has_bit32(mask & (mask - 1), k) == (has_bit32(mask, k) and k != mask.trailing_zeros())
+  }
+}
