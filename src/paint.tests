@@ -2,7 +2,7 @@ import ./samples { at, square }
 
 type Tiny = Int where 1 <= it <= 9
 
-// The `tested claim` of side_by_side is checked on the calls that this file makes, and no other's.
+// Paints both ways, from `first` to the end of the view.
 fn expect_plain_inks(toy: Desk, view: View, first: Int) {
   var inks = List.filled(view.pixel_count() - first, u8(255)), expected = copy inks
   side_by_side(toy, view, first, edit inks)
